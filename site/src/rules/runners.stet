@@ -1,0 +1,84 @@
+// The fox and the dogs, and the only ways in which they move.
+import ./geometry { Angle, Heading, Length, Point, angle_between, turn_toward }
+import ./park { Pace }
+
+// A speed is in hundredths of a pixel per tick, and a turning limit is in degrees per tick.
+pub const ticks_per_second = 40
+
+pub const fox_speed = 420
+pub const fox_turn_limit = 8
+
+pub table Breed | title: Str  | dog_name: Str | top_speed: Length | turn_limit: Angle {
+  greyhound     | "Greyhound" | "Dash"        | 530               | 3
+  dalmatian     | "Dalmatian" | "Domino"      | 490               | 4
+  poodle        | "Poodle"    | "Fifi"        | 460               | 5
+  corgi         | "Corgi"     | "Biscuit"     | 430               | 6
+}
+
+pub type Habit = straight | lead | cut_off | mimic
+
+pub type Runner = fox | dog(Breed)
+
+pub const all: List<Runner> = [
+  :fox, :dog(:greyhound), :dog(:dalmatian), :dog(:poodle), :dog(:corgi),
+]
+
+pub data Body { position: Point, heading: Heading }
+
+pub type Dog {
+  pub readonly breed: Breed,
+  pub readonly habit: Habit,
+  pub readonly body: Body,
+  pub readonly target: Runner = :fox,
+}
+  // Its one target is never itself.
+  claim @target != :dog(@breed)
+
+pub fn Dog.new(breed: Breed, habit: Habit, body: Body) -> Dog { Dog { breed, habit, body } }
+
+pub fn Breed.can_step(self, from: Body, to: Body) -> Bool {
+  from.position.is_within(@top_speed, to.position)
+    and angle_between(from.heading, to.heading) <= @turn_limit
+}
+
+// A habit may ask for any aim at all, since this is where the dog's limits are kept.
+pub fn Dog.stride(self, aim: Point, pace: Pace) -> Body {
+  claim @breed.can_step(@body, result)
+
+  // It goes only where its nose points, so it can't get round the turning limit by sliding
+  // sideways.
+  claim result.position == @body.position
+    or result.position == @body.position.moved(result.heading, @breed.top_speed * pace / 100)
+
+  heading = turn_toward(@body.heading, @body.position.heading_to(aim), @breed.turn_limit)
+  ahead = @body.position.moved(heading, @breed.top_speed * pace / 100)
+
+  // At the fence, it stands until it has turned far enough to go on.
+  Body { position: if park.is_inside_fence(ahead) { ahead } else { @body.position }, heading }
+}
+
+// The fox never stops. It runs straight on unless it's steered, and slides along the fence.
+pub fn fox_stride(fox: Body, steering: Heading?, pace: Pace) -> Body {
+  heading = turn_toward(fox.heading, steering else fox.heading, fox_turn_limit)
+  Body { position: park.inside_fence(fox.position.moved(heading, fox_speed * pace / 100)), heading }
+}
+
+// Where everyone is at one moment. There's one dog of each breed, in the breeds' order.
+pub data Field { fox: Body, dogs: List<Dog> }
+  where dogs.size == 4 and every i, dog in dogs { Int(dog.breed) == i }
+
+pub fn Field.dog(self, breed: Breed) -> Dog { @dogs[Int(breed)] }
+
+pub fn Field.body(self, runner: Runner) -> Body {
+  match runner {
+    :fox => @fox
+    :dog(breed) => @dog(breed).body
+  }
+}
+
+// The runner closest to a dog, out of those that count. A tie goes to the first in `all`.
+pub fn Field.closest(self, dog: Dog, counts: fn(Runner) -> Bool) -> Runner? {
+  all
+    .filter(runner => runner != :dog(dog.breed) and counts(runner))
+    .min_by(runner => dog.body.position.squared_distance(@body(runner).position))
+}
