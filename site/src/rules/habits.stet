@@ -1,0 +1,53 @@
+// The four ways to chase. A habit only chooses a point to aim for, and doesn't move its dog.
+import ./geometry { Point, pixel }
+import ./park
+import ./runners { Breed, Dog, Field, Habit, Runner }
+
+const longest_lead = 240 * pixel
+
+// A copycat goes mostly where its neighbor does, and leans a little toward its own target.
+const copied_length = 90 * pixel
+const lean_length = 45 * pixel
+
+// An aim is kept this many pixels off the fence, so that a dog at the fence always turns away.
+const fence_clearance = 20
+
+pub fn aim(dog: Dog, field: Field, exit: Point) -> Point {
+  here = dog.body.position
+  target = field.body(dog.target)
+  wanted = match dog.habit {
+    :straight => target.position
+    :lead => {
+      lead = min(here.distance(target.position) * 4 / 5, longest_lead)
+      target.position.moved(target.heading, lead)
+    }
+    :cut_off => Point { x: (target.position.x + exit.x) / 2, y: (target.position.y + exit.y) / 2 }
+    :mimic => {
+      copied = here.moved(field.body(neighbor(dog, field)).heading, copied_length)
+      copied.moved(here.heading_to(target.position), lean_length)
+    }
+  }
+
+  park.inside_fence(wanted, clearance: fence_clearance)
+}
+
+fn neighbor(dog: Dog, field: Field) -> Runner {
+  field.closest(dog, _ => true) else panic("there are always four other runners")
+}
+
+// There are 24 ways to deal four habits to four dogs.
+pub const deal_count = 24
+
+pub type Deal = Int where 0 <= it < deal_count
+
+// Each breed in turn draws one of the habits that are left.
+pub fn dealt(deal: Deal) -> List<Habit> {
+  var left = Habit.all.map(habit => habit), hand = List<Habit>(), rest: Int = deal
+  for _ in Breed.all {
+    choices = left.size
+    hand.push(left.remove(rest % choices))
+    rest /= choices
+  }
+
+  hand
+}

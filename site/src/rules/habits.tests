@@ -1,0 +1,36 @@
+import ./geometry { at_pixel }
+import ./helpers { body_at, field_with }
+
+// The greyhound is at (300, 300), and the exit is at (800, 100).
+fn greyhound_aim(field: Field) -> Point { aim(field.dog(:greyhound), field, at_pixel(800, 100)) }
+
+test "one habit runs straight at its target" {
+  expect greyhound_aim(field_with(body_at(400, 300, 90))) == at_pixel(400, 300)
+}
+
+test "one aims ahead, and further ahead of a distant target, up to a limit" {
+  expect greyhound_aim(field_with(body_at(400, 300, 90), habit: :lead)) == at_pixel(400, 380)
+  expect greyhound_aim(field_with(body_at(500, 300, 90), habit: :lead)) == at_pixel(500, 460)
+  expect greyhound_aim(field_with(body_at(800, 300, 90), habit: :lead)) == at_pixel(800, 540)
+}
+
+test "one gets between its target and the exit" {
+  expect greyhound_aim(field_with(body_at(400, 300, 90), habit: :cut_off)) == at_pixel(600, 200)
+}
+
+test "one copies whoever is closest, whether that's the fox or a dog" {
+  fox = body_at(400, 300, 90)
+  expect greyhound_aim(field_with(fox, habit: :mimic)) == at_pixel(345, 390)
+  poodle = body_at(250, 300, 270)
+  expect greyhound_aim(field_with(fox, habit: :mimic, poodle: poodle)) == at_pixel(345, 210)
+}
+
+test "no dog aims beyond the fence" {
+  expect greyhound_aim(field_with(body_at(900, 300, 0), habit: :lead)) == at_pixel(920, 300)
+}
+
+test "every deal gives out each habit once, and no two deals are alike" {
+  hands = List.filled_by(deal_count, deal => dealt(deal))
+  expect hands.all(hand => hand.size == 4 and Habit.all.all(habit => hand.has(habit)))
+  expect Set.of(hands).size == 24
+}
