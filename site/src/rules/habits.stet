@@ -1,7 +1,7 @@
 // The four ways to chase. A habit only chooses a point to aim for, and doesn't move its dog.
 import ./geometry { Point, pixel }
 import ./park
-import ./runners { Breed, Dog, Field, Habit, Runner }
+import ./runners { Breed, Dog, Field, Habit }
 
 const longest_lead = 240 * pixel
 
@@ -23,16 +23,12 @@ pub fn aim(dog: Dog, field: Field, exit: Point) -> Point {
     }
     :cut_off => Point { x: (target.position.x + exit.x) / 2, y: (target.position.y + exit.y) / 2 }
     :mimic => {
-      copied = here.moved(field.body(neighbor(dog, field)).heading, copied_length)
+      copied = here.moved(field.body(field.closest_runner(dog)).heading, copied_length)
       copied.moved(here.heading_to(target.position), lean_length)
     }
   }
 
   park.inside_fence(wanted, clearance: fence_clearance)
-}
-
-fn neighbor(dog: Dog, field: Field) -> Runner {
-  field.closest(dog, _ => true) else panic("there are always four other runners")
 }
 
 // There are 24 ways to deal four habits to four dogs.

@@ -7,6 +7,7 @@ pub const ticks_per_second = 40
 
 pub const fox_speed = 420
 pub const fox_turn_limit = 8
+pub const double_take_ticks = 30
 
 pub table Breed | title: Str  | dog_name: Str | top_speed: Length | turn_limit: Angle {
   greyhound     | "Greyhound" | "Dash"        | 530               | 3
@@ -30,11 +31,25 @@ pub type Dog {
   pub readonly habit: Habit,
   pub readonly body: Body,
   pub readonly target: Runner = :fox,
+  // The ticks that are left of its double take, in which it can't switch again or take the ball.
+  pub readonly double_take: u8 = 0,
 }
   // Its one target is never itself.
   claim @target != :dog(@breed)
 
 pub fn Dog.new(breed: Breed, habit: Habit, body: Body) -> Dog { Dog { breed, habit, body } }
+
+pub fn Dog.switch_to(edit self, target: Runner) {
+  proved require target != :dog(@breed)
+
+  @target = target
+  @double_take = double_take_ticks
+}
+
+pub fn Dog.run_toward(edit self, aim: Point, pace: Pace) {
+  @body = @stride(aim, pace)
+  if @double_take > 0 { @double_take -= 1 }
+}
 
 pub fn Breed.can_step(self, from: Body, to: Body) -> Bool {
   from.position.is_within(@top_speed, to.position)
@@ -42,7 +57,7 @@ pub fn Breed.can_step(self, from: Body, to: Body) -> Bool {
 }
 
 // A habit may ask for any aim at all, since this is where the dog's limits are kept.
-pub fn Dog.stride(self, aim: Point, pace: Pace) -> Body {
+fn Dog.stride(self, aim: Point, pace: Pace) -> Body {
   claim @breed.can_step(@body, result)
 
   // It goes only where its nose points, so it can't get round the turning limit by sliding
@@ -76,9 +91,18 @@ pub fn Field.body(self, runner: Runner) -> Body {
   }
 }
 
-// The runner closest to a dog, out of those that count. A tie goes to the first in `all`.
-pub fn Field.closest(self, dog: Dog, counts: fn(Runner) -> Bool) -> Runner? {
-  all
-    .filter(runner => runner != :dog(dog.breed) and counts(runner))
-    .min_by(runner => dog.body.position.squared_distance(@body(runner).position))
+pub fn Field.closest_dog(self, dog: Dog) -> Breed {
+  claim result != dog.breed
+
+  others = Breed.all.filter(breed => breed != dog.breed)
+  others.min_by(breed => @gap(dog, :dog(breed))) else panic("there are always three other dogs")
+}
+
+pub fn Field.closest_runner(self, dog: Dog) -> Runner {
+  other = Runner.dog(@closest_dog(dog))
+  if @gap(dog, :fox) <= @gap(dog, other) { :fox } else { other }
+}
+
+fn Field.gap(self, dog: Dog, runner: Runner) -> Int {
+  dog.body.position.squared_distance(@body(runner).position)
 }

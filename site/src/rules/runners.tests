@@ -25,7 +25,7 @@ test "a dog at the fence turns on the spot, and the fox slides along it" {
 test "the closest runner to a dog is never that dog" {
   field = field_with(body_at(400, 300, 0))
   dog = field.dog(:greyhound)
-  expect field.closest(dog, _ => true) == :fox
-  expect field.closest(dog, runner => runner != :fox) == :dog(:corgi)
-  expect field.closest(dog, runner => runner == :dog(:greyhound)) is none
+  expect field.closest_runner(dog) == :fox
+  expect field.closest_dog(dog) == :corgi
+  expect field_with(body_at(900, 300, 0)).closest_runner(dog) == :dog(:corgi)
 }

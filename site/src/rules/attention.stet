@@ -1,0 +1,56 @@
+// When a dog switches targets, and to whom.
+import ./geometry { angle_between, pixel }
+import ./runners
+import ./runners { Body, Dog, Field, Runner }
+
+// A dog notices what passes through a quarter circle of this radius in front of it.
+pub const reach = 64 * pixel
+
+// A runner whose heading is any nearer to the dog's line than this is going along it, not across.
+const shallowest_crossing = 55
+
+pub fn crosses_in_front(runner: Body, dog: Body) -> Bool {
+  spec offset = dog.position.offset_to(runner.position, dog.heading)
+  claim if result {
+    dog.position.is_within(64 * pixel, runner.position) and offset.ahead > 0
+  }
+
+  claim if result { 55 <= angle_between(dog.heading, runner.heading) <= 125 }
+
+  is_across = (angle_between(dog.heading, runner.heading) - 90).abs() <= 90 - shallowest_crossing
+  is_across and is_under_nose(runner, dog)
+}
+
+fn is_under_nose(runner: Body, dog: Body) -> Bool {
+  offset = dog.position.offset_to(runner.position, dog.heading)
+  dog.position.is_within(reach, runner.position) and offset.right.abs() < offset.ahead
+}
+
+// A dog goes after whoever crosses in front of it. If that's the fox that it's already chasing,
+// it loses track of the fox, and goes after the closest dog instead.
+pub fn new_target(dog: Dog, field: Field) -> Runner? {
+  claim result != :dog(dog.breed) and result != dog.target
+  claim result is none or is_crossed(dog, field)
+
+  // The player can count on a good brush.
+  claim if dog.target == :fox and dog.double_take == 0 and crosses_in_front(field.fox, dog.body) {
+    result is some(:dog(_))
+  }
+
+  if dog.double_take > 0 { return none }
+  if crosses_in_front(field.fox, dog.body) {
+    return if dog.target == :fox { :dog(field.closest_dog(dog)) } else { :fox }
+  }
+
+  runners.all.first_where(runner => {
+    runner != dog.target
+      and runner != :dog(dog.breed)
+      and crosses_in_front(field.body(runner), dog.body)
+  })
+}
+
+pub spec fn is_crossed(dog: Dog, field: Field) -> Bool {
+  any runner in runners.all {
+    runner != :dog(dog.breed) and crosses_in_front(field.body(runner), dog.body)
+  }
+}
