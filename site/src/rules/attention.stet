@@ -1,10 +1,12 @@
-// When a dog switches targets, and to whom.
+// What a dog does about the runners under its nose: it switches targets, or takes the ball.
 import ./geometry { angle_between, pixel }
 import ./runners
 import ./runners { Body, Dog, Field, Runner }
 
 // A dog notices what passes through a quarter circle of this radius in front of it.
 pub const reach = 64 * pixel
+
+const bite = 24 * pixel
 
 // A runner whose heading is any nearer to the dog's line than this is going along it, not across.
 const shallowest_crossing = 55
@@ -24,6 +26,14 @@ pub fn crosses_in_front(runner: Body, dog: Body) -> Bool {
 fn is_under_nose(runner: Body, dog: Body) -> Bool {
   offset = dog.position.offset_to(runner.position, dog.heading)
   dog.position.is_within(reach, runner.position) and offset.right.abs() < offset.ahead
+}
+
+pub fn takes_ball(dog: Dog, fox: Body) -> Bool {
+  dog.target == :fox
+    and dog.double_take == 0
+    and dog.body.position.is_within(bite, fox.position)
+    and is_under_nose(fox, dog.body)
+    and not crosses_in_front(fox, dog.body)
 }
 
 // A dog goes after whoever crosses in front of it. If that's the fox that it's already chasing,

@@ -43,3 +43,18 @@ fn after_switch(field: Field, target: Runner, ticks: Int) -> Dog {
   for _ in 0..ticks { dog.run_toward(geometry.at_pixel(900, 300), 0) }
   dog
 }
+
+test "a dog takes the ball only from right under its nose, and not during a brush" {
+  dog = field_with(body_at(0, 0, 0)).dog(:greyhound)
+  expect takes_ball(dog, body_at(324, 300, 0)) and takes_ball(dog, body_at(324, 300, 180))
+  expect not takes_ball(dog, body_at(325, 300, 0))
+  expect not takes_ball(dog, body_at(290, 300, 0))
+  expect not takes_ball(dog, body_at(320, 300, 90))
+}
+
+test "a dog that's after another dog, or in a double take, leaves the ball alone" {
+  field = field_with(body_at(320, 300, 0))
+  expect not takes_ball(after_switch(field, :dog(:corgi), 30), field.fox)
+  expect not takes_ball(after_switch(field, :fox, 29), field.fox)
+  expect takes_ball(after_switch(field, :fox, 30), field.fox)
+}

@@ -12,13 +12,10 @@ pub fn field_with(
   habit: Habit = :straight,
   poodle: Body = body_at(900, 600, 0),
 ) -> Field {
-  Field {
-    fox,
-    dogs: [
-      Dog(:greyhound, habit, body_at(300, 300, 0)),
-      Dog(:dalmatian, :straight, body_at(930, 30, 0)),
-      Dog(:poodle, :straight, poodle),
-      Dog(:corgi, :straight, body_at(30, 610, 0)),
-    ],
-  }
+  Field(fox, [
+    Dog(:greyhound, habit, body_at(300, 300, 0)),
+    Dog(:dalmatian, :straight, body_at(930, 30, 0)),
+    Dog(:poodle, :straight, poodle),
+    Dog(:corgi, :straight, body_at(30, 610, 0)),
+  ])
 }

@@ -50,10 +50,10 @@ pub fn Gate.bushes(self) -> List<Point> {
 pub type Pace = Int where 0 <= it <= 100
 
 pub table Park | title: Str        | pace: Pace {
-  green        | "Puppy Green"     | 80
-  blossom      | "Blossom Walk"    | 86
-  common       | "Conker Common"   | 92
-  frost        | "Frost Gardens"   | 96
+  green        | "Puppy Green"     | 68
+  blossom      | "Blossom Walk"    | 76
+  common       | "Conker Common"   | 84
+  frost        | "Frost Gardens"   | 92
   moon         | "Moonlight Heath" | 100
 }
 

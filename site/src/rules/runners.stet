@@ -79,8 +79,18 @@ pub fn fox_stride(fox: Body, steering: Heading?, pace: Pace) -> Body {
 }
 
 // Where everyone is at one moment. There's one dog of each breed, in the breeds' order.
-pub data Field { fox: Body, dogs: List<Dog> }
-  where dogs.size == 4 and every i, dog in dogs { Int(dog.breed) == i }
+pub type Field { pub readonly fox: Body, pub readonly dogs: List<Dog> }
+  claim is_pack(@dogs)
+
+pub fn Field.new(fox: Body, take dogs: List<Dog>) -> Field {
+  proved require is_pack(dogs)
+
+  Field { fox, dogs }
+}
+
+pub spec fn is_pack(dogs: [Dog]) -> Bool {
+  dogs.size == 4 and every i, dog in dogs { Int(dog.breed) == i }
+}
 
 pub fn Field.dog(self, breed: Breed) -> Dog { @dogs[Int(breed)] }
 

@@ -1,0 +1,100 @@
+// One run through a park, a tick at a time. The claims on `Chase.step` are the rules of the game.
+import ./attention
+import ./geometry { Heading, Point, at_pixel, pixel }
+import ./habits { Deal }
+import ./park { Course, Gate, Pace, Park }
+import ./runners { Body, Breed, Dog, Field }
+
+pub const closing_time = 60 * runners.ticks_per_second
+
+const release_gap = 2 * runners.ticks_per_second
+const hedge_pace = 45
+const fox_start = at_pixel(400, 320)
+const corners = [at_pixel(70, 70), at_pixel(890, 570), at_pixel(890, 70), at_pixel(70, 570)]
+
+pub type Outcome = escaped | caught(Breed) | locked_in
+
+pub type Chase {
+  pub readonly park: Park,
+  pub readonly course: Course,
+  pub readonly field: Field,
+  pub readonly gates_passed: Size = 0,
+  pub readonly ticks: Size = 0,
+  pub readonly outcome: Outcome? = none,
+}
+
+pub fn Chase.new(place: Park, deal: Deal) -> Chase {
+  hand = habits.dealt(deal)
+  dogs = Breed.all.map(breed => {
+    position = corners[Int(breed)]
+    Dog(breed, hand[Int(breed)], Body { position, heading: position.heading_to(fox_start) })
+  })
+
+  fox = Body { position: fox_start, heading: 0 }
+  Chase { park: place, course: place.course(), field: Field(fox, dogs) }
+}
+
+// The gate that the fox has to take next. Once it has escaped, that's still the last one.
+pub fn Chase.exit(self) -> Gate { @course.gates[min(@gates_passed, @course.gates.size - 1)] }
+
+// Everyone moves at once, so each dog decides from where the others were before this tick.
+pub fn Chase.step(edit self, steering: Heading?) {
+  // Each dog keeps its habit.
+  claim every i, was in old @field.dogs {
+    @field.dogs[i].breed == was.breed and @field.dogs[i].habit == was.habit
+  }
+
+  // It switches targets only when another runner crosses close in front of it.
+  claim every i, was in old @field.dogs {
+    @field.dogs[i].target == was.target or attention.is_crossed(was, old @field)
+  }
+
+  // It never exceeds its own speed or turning limit.
+  claim every i, was in old @field.dogs { was.breed.can_step(was.body, @field.dogs[i].body) }
+
+  // The ball is never lost to a dog that's far off, or that's shown to be chasing someone else.
+  claim if old @outcome is none and @outcome is some(:caught(breed)) {
+    any dog in @field.dogs {
+      dog.breed == breed
+        and dog.target == :fox
+        and dog.body.position.is_within(24 * pixel, @field.fox.position)
+    }
+  }
+
+  // An escape is never taken back.
+  claim if old @outcome is not none { identical(self, old self) }
+
+  if @outcome is not none { return }
+  fox = runners.fox_stride(@field.fox, steering, @pace_at(@field.fox.position, 100))
+  is_through = @exit().is_passed(@field.fox.position, fox.position)
+  @field = Field(fox, @field.dogs.map(dog => @next_dog(dog)))
+  if is_through { @gates_passed += 1 }
+  @ticks += 1
+  @outcome = @ending()
+}
+
+fn Chase.next_dog(self, dog: Dog) -> Dog {
+  var next = dog
+  if attention.new_target(dog, @field) is some(target) { next.switch_to(target) }
+  aim = habits.aim(next, @field, @exit().center)
+  pace = if @is_loose(dog.breed) { @pace_at(dog.body.position, @park.pace) } else { 0 }
+  next.run_toward(aim, pace)
+  next
+}
+
+// The dogs set off one after another, so that the player can see what each of them does.
+pub fn Chase.is_loose(self, breed: Breed) -> Bool { @ticks >= Int(breed) * release_gap }
+
+// A hedge slows down anyone who pushes through it.
+fn Chase.pace_at(self, position: Point, in_the_open: Pace) -> Pace {
+  if @course.is_in_hedge(position) { hedge_pace } else { in_the_open }
+}
+
+fn Chase.ending(self) -> Outcome? {
+  if @gates_passed == @course.gates.size { return :escaped }
+  for dog in @field.dogs {
+    if attention.takes_ball(dog, @field.fox) { return :caught(dog.breed) }
+  }
+
+  if @ticks >= closing_time { :locked_in } else { none }
+}

@@ -1,0 +1,116 @@
+import ./players
+
+fn played(place: Park, deal: Deal, steer: fn(Chase) -> Heading) -> Chase {
+  var chase = Chase(place, deal)
+  while chase.outcome is none { chase.step(steer(chase)) }
+  chase
+}
+
+test "every dog starts out after the fox, with the habit that it was dealt" {
+  deal = each(0..24)
+  dogs = Chase(:green, deal).field.dogs
+  expect dogs.map(dog => dog.habit) == habits.dealt(deal)
+  expect dogs.all(dog => dog.target == :fox)
+}
+
+test "the dogs set off two seconds apart" {
+  var chase = Chase(:green, 0), moving = List<Int>()
+  for _ in 0..81 {
+    chase.step(none)
+    moving.push(chase.field.dogs.count(dog => dog.body.position != corners[Int(dog.breed)]))
+  }
+
+  expect (moving[0], moving[79], moving[80]) == (1, 1, 2)
+}
+
+test "every park can be escaped, however the habits are dealt" {
+  set_time_limit(120s)
+  place = each(Park.all)
+  for deal in 0..24 {
+    nerves: List<u8> = [75, 65, 90, 55]
+    expect nerves.any(nerve => {
+      played(place, deal, chase => players.swerving(chase, nerve: nerve)).outcome == :escaped
+    })
+  }
+}
+
+test "ignoring the dogs usually loses the ball, even in the first park" {
+  outcomes = List.filled_by(24, deal => played(:green, deal, players.heedless).outcome)
+  expect outcomes.count(outcome => outcome is some(:caught(_))) > 12
+}
+
+// A chase on Puppy Green, whose first two gates are at (620, 170) and (680, 470).
+fn with_fox_at(x: Int, y: Int) -> Chase {
+  chase = Chase(:green, 0)
+  Chase { ..chase, field: Field(Body { position: at_pixel(x, y), heading: 0 }, chase.field.dogs) }
+}
+
+fn stepped(take chase: Chase) -> Chase {
+  chase.step(none)
+  chase
+}
+
+test "only the next gate counts" {
+  expect stepped(with_fox_at(618, 170)).gates_passed == 1
+  expect stepped(with_fox_at(678, 470)).gates_passed == 0
+  expect stepped(with_fox_at(923, 320)).outcome is none
+}
+
+test "a hedge slows the fox" {
+  expect stepped(with_fox_at(500, 300)).field.fox.position.x == 50_420
+  expect stepped(with_fox_at(620, 230)).field.fox.position.x == 62_189
+}
+
+test "the park closes after a minute, but an escape on the last tick counts" {
+  expect stepped(Chase { ..with_fox_at(500, 300), ticks: 2398 }).outcome is none
+  expect stepped(Chase { ..with_fox_at(500, 300), ticks: 2399 }).outcome == :locked_in
+  expect stepped(Chase { ..with_fox_at(923, 320), ticks: 2399, gates_passed: 4 }).outcome
+    == :escaped
+}
+
+// This measures in floats, and shares no geometry with the code or its claims.
+test "the dogs keep the rules however the fox is steered" (
+  place: Park,
+  deal: Deal,
+  moves: List<Heading>,
+) {
+  var chase = Chase(place, deal)
+  for heading in moves {
+    for _ in 0..20 {
+      before = copy chase.field
+      chase.step(heading)
+      for dog in chase.field.dogs { expect_fair_step(before, dog) }
+    }
+  }
+}
+
+test "the dogs keep the rules through whole rounds of brushes" {
+  var chase = Chase(:moon, each(0..24))
+  while chase.outcome is none {
+    before = copy chase.field
+    chase.step(players.swerving(chase))
+    for dog in chase.field.dogs { expect_fair_step(before, dog) }
+  }
+}
+
+fn expect_fair_step(before: Field, dog: Dog) {
+  was = before.dog(dog.breed)
+  (speed, turn) = [(530.0, 3), (490.0, 4), (460.0, 5), (430.0, 6)][Int(dog.breed)]
+  expect seen_from(was.body, dog.body).0 <= speed
+  expect cosine(dog.body.heading - was.body.heading) >= cosine(turn) - 1e-9
+  expect park.is_inside_fence(dog.body.position)
+  if dog.target == was.target { return }
+  expect runners.all.any(runner => {
+    (distance, ahead) = seen_from(was.body, before.body(runner))
+    is_across = cosine(before.body(runner).heading - was.body.heading).abs() < 0.58
+    0.0 < distance <= 6400.0 and ahead > 0.7 * distance and is_across
+  })
+}
+
+// How far away another runner is, and how far ahead.
+fn seen_from(body: Body, other: Body) -> (F64, F64) {
+  (x, y) = (F64(other.position.x - body.position.x), F64(other.position.y - body.position.y))
+  (x.hypot(y), x * cosine(body.heading) + y * cosine(body.heading - 90))
+}
+
+fn cosine(degrees: Int) -> F64 { F64(degrees).to_radians().cos() }
