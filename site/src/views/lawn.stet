@@ -1,0 +1,57 @@
+// Everything in the park that changes during a chase. It's drawn over the scenery.
+import ./animals
+import ../picture
+import ../rules/attention
+import ../rules/chase { Chase }
+import ../rules/park { Gate }
+import ../rules/runners { Body, Dog }
+
+pub view Lawn(chase: Chase) {
+  <svg class="lawn" viewBox={picture.view_box} role="img" aria-label="The park">
+    for i, gate in chase.course.gates key i {
+      <GateSign
+        gate={gate}
+        label={if i == chase.course.gates.size - 1 { "Out" } else { "{i + 1}" }}
+        is_passed={i < chase.gates_passed}
+        is_next={i == chase.gates_passed}
+      />
+    }
+    for dog in chase.field.dogs key dog.breed { <Chaser dog={dog} body={dog.body}/> }
+    <g class="fox" transform={picture.placement(chase.field.fox)}>
+      <circle class="halo" r="27"/>
+      <animals.Fox/>
+    </g>
+  </svg>
+}
+
+view GateSign(gate: Gate, label: Str, is_passed: Bool, is_next: Bool) {
+  <g class="gate" class.passed={is_passed} class.next={is_next} transform={picture.at(gate.center)}>
+    if is_next { <circle class="beacon" r="42"/> }
+    <g transform="rotate({gate.heading})">
+      <path class="ribbon" d="M 0 -38 V 38"/>
+      for y in [-46, 34] {
+        <rect class="post" x="-6" y={y} width="12" height="12" rx="3"/>
+      }
+    </g>
+    <circle class="plate" r="16"/>
+    <text>{label}</text>
+  </g>
+}
+
+view Chaser(dog: Dog, body: Body) {
+  <g
+    class="dog {dog.breed.name}"
+    class.after-fox={dog.target == :fox}
+    transform={picture.placement(body)}
+  >
+    <path class="fan" d={fan()}/>
+    <animals.Dog breed={dog.breed}/>
+  </g>
+}
+
+// The quarter circle in which a dog notices a runner.
+fn fan() -> Text {
+  radius = picture.pixels(attention.reach)
+  side = (radius / 2.0.sqrt()).to_fixed(1)
+  "M 0 0 L {side} -{side} A {radius} {radius} 0 0 1 {side} {side} Z"
+}
