@@ -1,0 +1,64 @@
+// A chase together with its history, from which the trails and the final drawing are made.
+import ./attention
+import ./chase { Chase }
+import ./geometry { Heading, Point }
+import ./habits { Deal }
+import ./park { Park }
+import ./runners { Breed, Field, Runner, ticks_per_second }
+
+// A spiral is when no dog is chasing the fox, and it counts once it has lasted this long.
+pub const spiral_goal = 3 * ticks_per_second
+
+pub data Frame { field: Field, exit: Point }
+
+// It's a brush if the fox turned its own chaser onto another dog.
+pub data Switch { tick: Size, breed: Breed, target: Runner, position: Point, is_brush: Bool }
+
+pub type Run {
+  pub readonly chase: Chase,
+  pub readonly frames: List<Frame>,
+  pub readonly switches: List<Switch> = [],
+  pub readonly spiral_ticks: Size = 0,
+  pub readonly longest_spiral: Size = 0,
+}
+  // There's a frame for the start, and one for every tick.
+  claim @frames.size == @chase.ticks + 1
+
+pub fn Run.new(place: Park, deal: Deal) -> Run {
+  chase = Chase(place, deal)
+  Run { chase, frames: [frame_of(chase)] }
+}
+
+fn frame_of(chase: Chase) -> Frame { Frame { field: chase.field, exit: chase.exit().center } }
+
+pub fn Run.step(edit self, steering: Heading?) {
+  if @chase.outcome is not none { return }
+  before = copy @chase.field
+  @chase.step(steering)
+  @frames.push(frame_of(@chase))
+  @switches.append(switches_between(before, @chase.field, @chase.ticks))
+  @spiral_ticks = if @chase.field.dogs.any(dog => dog.target == :fox) {
+    0
+  } else {
+    @spiral_ticks + 1
+  }
+
+  @longest_spiral = max(@longest_spiral, @spiral_ticks)
+}
+
+fn switches_between(before: Field, after: Field, tick: Size) -> List<Switch> {
+  after.dogs.filter(dog => dog.target != before.dog(dog.breed).target).map(dog => {
+    was = before.dog(dog.breed)
+    is_brush = was.target == :fox and attention.crosses_in_front(before.fox, was.body)
+    Switch { tick, breed: dog.breed, target: dog.target, position: was.body.position, is_brush }
+  })
+}
+
+pub fn Run.brushes(self) -> Int { @switches.count(switch => switch.is_brush) }
+
+pub fn Run.has_spiraled(self) -> Bool { @longest_spiral >= spiral_goal }
+
+// Where a runner was at each of these ticks, including both ends.
+pub fn Run.curve(self, runner: Runner, from: Size, to: Size) -> List<Point> {
+  @frames[from..to + 1].map(frame => frame.field.body(runner).position)
+}
