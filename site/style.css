@@ -17,7 +17,23 @@
 .corgi { --ink: #a36f00; --coat: #ecb653; --trim: #c98a2e; }
 
 .page { max-width: 1500px; margin: 0 auto; padding: 0 20px 20px; }
-.stage { position: relative; }
+.page:focus { outline: none; }
+.page > header { display: flex; align-items: center; gap: 6px; min-height: 60px; }
+h1 { font-size: 1.7rem; white-space: nowrap; }
+
+/* The park is as large as it can be while it still fits in the window's height. */
+main {
+  display: grid;
+  grid-template-columns: minmax(0, max(640px, (100dvh - 124px) * 1.5)) 320px;
+  justify-content: center;
+  gap: 20px;
+}
+
+.bar { display: flex; align-items: center; gap: 18px; height: 40px; white-space: nowrap; }
+.bar h2 { margin-right: auto; font-size: 1.2rem; }
+.bar b { font-variant-numeric: tabular-nums; }
+
+.board { position: relative; overflow: hidden; border-radius: 16px; box-shadow: 0 3px 14px rgb(70 50 10 / 0.22); }
 
 @media (prefers-reduced-motion: reduce) {
   * { animation: none !important; }

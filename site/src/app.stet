@@ -1,12 +1,25 @@
-import ./rules/chase { Chase }
-import ./views/lawn { Lawn }
-import ./views/scenery { Scenery }
+import widgets/shortcuts
+import ./controls
+import ./game
+import ./views/stage { Stage }
+
+type Shortcut = pause
+
+live commands = [shortcuts.Command { id: Shortcut.pause, label: "Pause or carry on", keys: "p" }]
+
+var listener = shortcuts.Listener()
+
+fn press_key(event: KeyEvent) {
+  if game.phase == :running { controls.press(event) }
+  if event.repeat { return }
+  match @listener.press(event, @commands) else return {
+    :pause => game.toggle_pause()
+  }
+}
 
 view Page() {
-  <div class="page light">
+  <div class="page light" on.keydown={press_key(event)} on.keyup={controls.release(event)}>
     <header><h1>"Four Ways to Chase"</h1></header>
-    <main>
-      <div class="stage"><Scenery place={:green}/><Lawn chase={Chase(:green, 0)}/></div>
-    </main>
+    <main><Stage/></main>
   </div>
 }

@@ -1,4 +1,5 @@
-import test_tabs { css, open_tab }
+import test_tabs { becomes_true, css, open_tab, wait }
+import ./helpers { drawn, running_tab }
 
 with test_tabs
 
@@ -7,4 +8,77 @@ test "the first park shows its gates in order, and four dogs that are after the 
   expect tab.texts(css(".gate")) == ["1", "2", "3", "4", "Out"]
   expect tab.texts(css(".gate.next")) == ["1"]
   expect tab.count(css(".dog.after-fox")) == 4
+}
+
+test "nothing moves until the countdown is over" {
+  tab = open_tab("/")
+  wait(2s)
+  tab.press("enter")
+  expect tab.texts(css(".countdown")) == ["3"]
+  wait(1400ms)
+  expect tab.texts(css(".countdown")) == ["1"] and drawn(tab, ".fox").position.x == 40_000
+  wait(1200ms)
+
+  // The fox runs 168 pixels a second.
+  expect 57_000 < drawn(tab, ".fox").position.x < 58_500
+  expect tab.texts(css(".clock")) == ["Closes in 59 s"]
+}
+
+test "the keys steer, and the fox runs straight on when they're let go" {
+  tab = running_tab()
+  tab.key_down("up")
+  wait(400ms)
+  expect drawn(tab, ".fox").heading == 270
+  tab.key_down("d")
+  wait(300ms)
+  tab.key_up("up")
+  tab.key_up("d")
+  wait(300ms)
+  expect drawn(tab, ".fox").heading == 315
+}
+
+test "the fox runs to the pointer, and the gate that it passes is counted" {
+  tab = running_tab()
+  tab.point_at(css("svg.lawn"), 680.0, 120.0)
+  expect tab.texts(css(".gates")) == ["Gates 0 of 5"]
+  wait(2s)
+  expect tab.texts(css(".gates")) == ["Gates 1 of 5"]
+  expect tab.texts(css(".gate.passed")) == ["1"] and tab.texts(css(".gate.next")) == ["2"]
+}
+
+test "a pause stops everyone, and a key that was held isn't stuck afterward" {
+  tab = running_tab()
+  tab.key_down("down")
+  wait(200ms)
+  tab.press("p")
+  (fox, dog) = (drawn(tab, ".fox"), drawn(tab, ".dog.greyhound"))
+  wait(5s)
+  expect (drawn(tab, ".fox"), drawn(tab, ".dog.greyhound")) == (fox, dog)
+  tab.click("Keep running")
+  wait(2s)
+
+  // It turned for eight ticks before the pause, and a stuck key would have taken it on to 90.
+  expect drawn(tab, ".fox").heading == 64
+  expect drawn(tab, ".fox").position != fox.position
+}
+
+test "leaving the tab pauses the chase" {
+  tab = running_tab()
+  tab.hide()
+  tab.show()
+  expect tab.is_visible("Paused")
+}
+
+test "a fox that runs into a dog's jaws loses the ball, and trying again brings the same chase" {
+  tab = running_tab()
+  var endings = List<Text>()
+  for _ in 0..2 {
+    expect becomes_true(30s, () => tab.is_visible("Try again"))
+    expect tab.has_text(css(".notice h2"), "got the ball back")
+    endings.push(tab.attribute(css(".dog.greyhound"), "transform") else "")
+    tab.click("Try again")
+    expect tab.texts(css(".clock")) == ["Closes in 60 s"]
+  }
+
+  expect endings[0] == endings[1]
 }

@@ -18,3 +18,23 @@ pub fn line_through(points: [Point]) -> Text { "M {points.map(coordinates).join(
 
 expect placement(Body { position: Point { x: 150, y: 225 }, heading: 9 })
   == "translate(1.5 2.25) rotate(9)"
+
+// A screen draws more often than the rules tick, so a runner is shown partway through its stride.
+pub fn between(from: Body, to: Body, blend: F64) -> Body {
+  turn = (to.heading - from.heading + 180).floor_mod(360) - 180
+  Body {
+    position: Point {
+      x: from.position.x + part(to.position.x - from.position.x, blend),
+      y: from.position.y + part(to.position.y - from.position.y, blend),
+    },
+    heading: (from.heading + part(turn, blend)).floor_mod(360),
+  }
+}
+
+fn part(whole: Int, fraction: F64) -> Int { (F64(whole) * fraction).round().to_int_clamped() }
+
+test "a runner that's turning past east is shown turning the short way" {
+  from = Body { position: Point { x: 0, y: 100 }, heading: 358 }
+  to = Body { position: Point { x: 400, y: 0 }, heading: 6 }
+  expect between(from, to, 0.75) == Body { position: Point { x: 300, y: 25 }, heading: 4 }
+}

@@ -2,26 +2,33 @@
 import ./animals
 import ../picture
 import ../rules/attention
-import ../rules/chase { Chase }
+import ../rules/run { Run }
 import ../rules/park { Gate }
-import ../rules/runners { Body, Dog }
+import ../rules/runners { Body, Dog, Runner }
 
-pub view Lawn(chase: Chase) {
+pub view Lawn(run: Run, blend: F64) {
   <svg class="lawn" viewBox={picture.view_box} role="img" aria-label="The park">
-    for i, gate in chase.course.gates key i {
+    for i, gate in run.chase.course.gates key i {
       <GateSign
         gate={gate}
-        label={if i == chase.course.gates.size - 1 { "Out" } else { "{i + 1}" }}
-        is_passed={i < chase.gates_passed}
-        is_next={i == chase.gates_passed}
+        label={if i == run.chase.course.gates.size - 1 { "Out" } else { "{i + 1}" }}
+        is_passed={i < run.chase.gates_passed}
+        is_next={i == run.chase.gates_passed}
       />
     }
-    for dog in chase.field.dogs key dog.breed { <Chaser dog={dog} body={dog.body}/> }
-    <g class="fox" transform={picture.placement(chase.field.fox)}>
+    for dog in run.chase.field.dogs key dog.breed {
+      <Chaser dog={dog} body={shown(run, :dog(dog.breed), blend)}/>
+    }
+    <g class="fox" transform={picture.placement(shown(run, :fox, blend))}>
       <circle class="halo" r="27"/>
       <animals.Fox/>
     </g>
   </svg>
+}
+
+fn shown(run: Run, runner: Runner, blend: F64) -> Body {
+  before = run.frames[max(run.chase.ticks - 1, 0)].field
+  picture.between(before.body(runner), run.chase.field.body(runner), blend)
 }
 
 view GateSign(gate: Gate, label: Str, is_passed: Bool, is_next: Bool) {

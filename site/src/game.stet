@@ -1,0 +1,91 @@
+// The round that's being played, and the clock that drives it.
+import ./controls
+import ./rules/habits { Deal }
+import ./rules/geometry { pixel }
+import ./rules/run { Run }
+import ./rules/runners { Field, ticks_per_second }
+
+// Time slows down while a chaser is this close, to give the player a chance to swerve.
+const danger = 105 * pixel
+const slow_motion = 0.55
+
+pub type Phase = ready | running | paused | over
+
+pub var phase = Phase.ready
+var deal = random_deal()
+pub var run = Run(:green, @deal)
+pub var countdown = 0
+
+// How far the picture has got from the tick before to the latest one, from 0 to 1.
+pub var blend = 0.0
+
+fn random_deal() -> Deal { Random.below(habits.deal_count) }
+
+// This starts the chase, or resumes it.
+pub fn start() {
+  controls.let_go()
+  @phase = :running
+}
+
+pub fn pause() {
+  if @phase == :running { @phase = :paused }
+}
+
+pub fn toggle_pause() {
+  if @phase == :paused { start() } else { pause() }
+}
+
+// The dogs keep their habits, so what the player has learned about them is still of use.
+pub fn try_again() {
+  @run = Run(@run.chase.park, @deal)
+  start()
+}
+
+task play {
+  run while @phase == :running
+
+  for count in reverse 1..=3 {
+    @countdown = count
+    await sleep(500ms)
+  }
+
+  @countdown = 0
+  var last_frame = await Window.next_frame(), rate = 1.0
+  while @run.chase.outcome is none {
+    now = await Window.next_frame()
+
+    // A long gap between frames counts as a short one, so that a stall can't lose the round.
+    seconds = min(now - last_frame, 100.0) / 1000.0
+    last_frame = now
+    rate += (wanted_rate(@run.chase.field) - rate) * seconds * 8.0
+    advance(seconds * rate)
+  }
+
+  @phase = :over
+}
+
+fn wanted_rate(field: Field) -> F64 {
+  is_close = field.dogs.any(dog => {
+    dog.target == :fox and dog.body.position.is_within(danger, field.fox.position)
+  })
+
+  if is_close { slow_motion } else { 1.0 }
+}
+
+fn advance(seconds: F64) {
+  @blend += seconds * F64(ticks_per_second)
+  while @blend >= 1.0 and @run.chase.outcome is none {
+    @blend -= 1.0
+    @run.step(controls.steering(@run.chase.field.fox.position))
+  }
+
+  if @run.chase.outcome is not none { @blend = 1.0 }
+}
+
+// A key that's let go in another window is never reported, and the player isn't looking anyway.
+task pause_when_away {
+  loop {
+    await Window.wait_for(["blur", "visibilitychange"])
+    pause()
+  }
+}

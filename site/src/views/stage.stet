@@ -1,0 +1,90 @@
+// The park as it's played, with a card over it whenever the chase isn't on.
+import icons { Icon }
+import ./lawn { Lawn }
+import ./scenery { Scenery }
+import ../controls
+import ../game
+import ../rules/chase { closing_time }
+import ../rules/runners { ticks_per_second }
+
+pub view Stage() {
+  <section class="play">
+    <Scoreboard/>
+    <div class="stage" class.moving={game.phase == :running and game.countdown == 0}>
+      <div
+        class="board"
+        on.pointerdown={controls.point(event)}
+        on.pointermove={controls.point(event)}
+      >
+        <Scenery place={game.run.chase.park}/>
+        <Lawn run={game.run} blend={game.blend}/>
+      </div>
+      match game.phase {
+        :ready => <Welcome/>
+        :running => if game.countdown > 0 {
+          <p class="countdown" key={game.countdown}>{game.countdown}</p>
+        }
+        :paused => <Card title="Paused" button="Keep running" on.press={game.start()}>
+          <p>"The dogs are getting their breath back."</p>
+        </Card>
+        :over => <Ending/>
+      }
+    </div>
+  </section>
+}
+
+view Scoreboard() {
+  live seconds_left = (closing_time - game.run.chase.ticks).ceil_div(ticks_per_second)
+
+  <div class="bar">
+    <h2>{game.run.chase.park.title}</h2>
+    <p class="gates">
+      "Gates " <b>"{game.run.chase.gates_passed} of {game.run.chase.course.gates.size}"</b>
+    </p>
+    <p class="clock" class.danger={@seconds_left <= 10}>"Closes in " <b>"{@seconds_left} s"</b></p>
+    <button
+      class="ghost icon small"
+      aria-label="Pause"
+      disabled={game.phase != :running}
+      on.click={game.pause()}
+    >
+      <Icon name={icons.pause}/>
+    </button>
+  </div>
+}
+
+view Welcome() {
+  <Card title="You have the ball. They want it back." button="Run!" on.press={game.start()}>
+    <p>
+      "Take the gates in order, and get out. Each dog has a secret way to chase, so watch them."
+    </p>
+    <small>"Steer with the pointer, a finger or the arrow keys."</small>
+  </Card>
+}
+
+view Ending() {
+  match game.run.chase.outcome {
+    some(:caught(breed)) => <Setback title="{breed.dog_name} got the ball back">
+      "When a red fan is about to reach you, swerve so that you run across it, and not along it."
+    </Setback>
+    some(:locked_in) => <Setback title="The park has closed">
+      "You have one minute to get out."
+    </Setback>
+    some(:escaped) | none => <Setback title="You got away">"Well run."</Setback>
+  }
+}
+
+view Setback(title: Str, children: view()) {
+  <Card title={title} button="Try again" on.press={game.try_again()}>
+    <p>children()</p>
+    <small>"The dogs will keep the same habits."</small>
+  </Card>
+}
+
+view Card(title: Str, button: Str, children: view(), on.press) {
+  <div class="notice" role="group" aria-label={title}>
+    <h2>{title}</h2>
+    children()
+    <button class="primary" autofocus on.click={on.press()}>{button}</button>
+  </div>
+}
