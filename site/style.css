@@ -16,18 +16,15 @@
 .poodle { --ink: #c9347f; --coat: #fbd3e2; --trim: #e9a2bf; }
 .corgi { --ink: #a36f00; --coat: #ecb653; --trim: #c98a2e; }
 
-.page { max-width: 1500px; margin: 0 auto; padding: 0 20px 20px; }
+/* The park is as large as it can be while it still fits in the window's height. */
+.page { max-width: max(1020px, (100dvh - 120px) * 1.5 + 380px); margin: 0 auto; padding: 0 20px 16px; }
 .page:focus { outline: none; }
 .page > header { display: flex; align-items: center; gap: 6px; min-height: 60px; }
+h1, h2, h3, p { margin: 0; }
+h1, h2, h3 { font-family: var(--font-heading); }
 h1 { font-size: 1.7rem; white-space: nowrap; }
 
-/* The park is as large as it can be while it still fits in the window's height. */
-main {
-  display: grid;
-  grid-template-columns: minmax(0, max(640px, (100dvh - 124px) * 1.5)) 320px;
-  justify-content: center;
-  gap: 20px;
-}
+main { display: grid; grid-template-columns: minmax(0, 1fr) 320px; gap: 20px; }
 
 .bar { display: flex; align-items: center; gap: 18px; height: 40px; white-space: nowrap; }
 .bar h2 { margin-right: auto; font-size: 1.2rem; }

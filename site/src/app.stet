@@ -1,6 +1,8 @@
 import widgets/shortcuts
 import ./controls
 import ./game
+import ./views/guide { HabitGuide }
+import ./views/pack { Pack }
 import ./views/stage { Stage }
 
 type Shortcut = pause
@@ -20,6 +22,13 @@ fn press_key(event: KeyEvent) {
 view Page() {
   <div class="page light" on.keydown={press_key(event)} on.keyup={controls.release(event)}>
     <header><h1>"Four Ways to Chase"</h1></header>
-    <main><Stage/></main>
+    <main>
+      <Stage/>
+      <aside>
+        <Pack dogs={game.run.chase.field.dogs}/>
+        <div class="bar"><h2>"Which dog has which habit?"</h2></div>
+        <HabitGuide/>
+      </aside>
+    </main>
   </div>
 }

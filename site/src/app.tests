@@ -1,5 +1,6 @@
-import test_tabs { becomes_true, css, open_tab, wait }
-import ./helpers { drawn, running_tab }
+import test_tabs { BrowserTab, becomes_true, css, open_tab, wait }
+import ./helpers { drawn, running_tab, steer }
+import ./rules/players { across }
 
 with test_tabs
 
@@ -81,4 +82,22 @@ test "a fox that runs into a dog's jaws loses the ball, and trying again brings 
   }
 
   expect endings[0] == endings[1]
+}
+
+// The greyhound comes from the top left, and the fox swerves across it.
+fn brush_greyhound(tab: BrowserTab) {
+  for _ in 0..200 {
+    if tab.count(css(".dog.greyhound.after-fox")) == 0 { return }
+    (fox, dog) = (drawn(tab, ".fox"), drawn(tab, ".dog.greyhound"))
+    nose = dog.position.moved(dog.heading, 5000)
+    is_close = fox.position.is_within(9000, dog.position)
+    steer(tab, if is_close { across(fox, dog) } else { fox.position.heading_to(nose) })
+  }
+}
+
+test "a dog's card says whom it's chasing" {
+  tab = running_tab()
+  expect tab.texts(css(".chasing")) == List.filled(4, "Chasing you")
+  brush_greyhound(tab)
+  expect tab.texts(css(".greyhound .chasing")) == ["Chasing Biscuit"]
 }

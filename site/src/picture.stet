@@ -1,4 +1,5 @@
 // Turns the rules' whole numbers into the pixels, transforms and paths that SVG takes.
+import ./rules/attention
 import ./rules/geometry { Point, pixel }
 import ./rules/park
 import ./rules/runners { Body }
@@ -18,6 +19,13 @@ pub fn line_through(points: [Point]) -> Text { "M {points.map(coordinates).join(
 
 expect placement(Body { position: Point { x: 150, y: 225 }, heading: 9 })
   == "translate(1.5 2.25) rotate(9)"
+
+// The quarter circle in which a dog notices a runner.
+pub fn fan() -> Text {
+  radius = pixels(attention.reach)
+  side = (radius / 2.0.sqrt()).to_fixed(1)
+  "M 0 0 L {side} -{side} A {radius} {radius} 0 0 1 {side} {side} Z"
+}
 
 // A screen draws more often than the rules tick, so a runner is shown partway through its stride.
 pub fn between(from: Body, to: Body, blend: F64) -> Body {

@@ -1,7 +1,6 @@
 // Everything in the park that changes during a chase. It's drawn over the scenery.
 import ./animals
 import ../picture
-import ../rules/attention
 import ../rules/run { Run }
 import ../rules/park { Gate }
 import ../rules/runners { Body, Dog, Runner }
@@ -51,14 +50,7 @@ view Chaser(dog: Dog, body: Body) {
     class.after-fox={dog.target == :fox}
     transform={picture.placement(body)}
   >
-    <path class="fan" d={fan()}/>
+    <path class="fan" d={picture.fan()}/>
     <animals.Dog breed={dog.breed}/>
   </g>
-}
-
-// The quarter circle in which a dog notices a runner.
-fn fan() -> Text {
-  radius = picture.pixels(attention.reach)
-  side = (radius / 2.0.sqrt()).to_fixed(1)
-  "M 0 0 L {side} -{side} A {radius} {radius} 0 0 1 {side} {side} Z"
 }

@@ -1,5 +1,6 @@
 // The park as it's played, with a card over it whenever the chase isn't on.
 import icons { Icon }
+import ./guide { BrushDiagram }
 import ./lawn { Lawn }
 import ./scenery { Scenery }
 import ../controls
@@ -58,6 +59,8 @@ view Welcome() {
     <p>
       "Take the gates in order, and get out. Each dog has a secret way to chase, so watch them."
     </p>
+    <BrushDiagram/>
+    <p>"Swerve " <b>"across a dog's red fan"</b> " to send it after another dog."</p>
     <small>"Steer with the pointer, a finger or the arrow keys."</small>
   </Card>
 }
