@@ -1,5 +1,5 @@
 import test_tabs { BrowserTab, becomes_true, css, open_tab, wait }
-import ./helpers { drawn, running_tab, steer }
+import ./helpers { drawn, points, running_tab, steer }
 import ./rules/players { across }
 
 with test_tabs
@@ -95,9 +95,25 @@ fn brush_greyhound(tab: BrowserTab) {
   }
 }
 
-test "a dog's card says whom it's chasing" {
+test "a brush is called out, and the dog's card and tether show whom it's chasing now" {
   tab = running_tab()
   expect tab.texts(css(".chasing")) == List.filled(4, "Chasing you")
   brush_greyhound(tab)
   expect tab.texts(css(".greyhound .chasing")) == ["Chasing Biscuit"]
+  expect tab.texts(css(".callout")) == ["Brush!"]
+  ends = [".dog.greyhound", ".dog.corgi"].map(dog => drawn(tab, dog).position)
+  expect points(tab, ".greyhound .tether") == ends
+}
+
+test "a trail runs from where its runner started to where it is" {
+  tab = running_tab()
+  wait(1s)
+  trail = points(tab, ".greyhound .trail")
+  expect trail[0] == helpers.point_of(70.0, 70.0)
+  expect trail[trail.size - 1].is_within(530, drawn(tab, ".dog.greyhound").position)
+}
+
+test "the arrow beside the fox points to the next gate" {
+  // The gate is 220 pixels east of the fox, and 150 north.
+  expect drawn(open_tab("/"), ".compass").heading == 326
 }

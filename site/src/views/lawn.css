@@ -10,8 +10,17 @@
 .passed .ribbon { display: none; }
 .beacon { fill: rgb(255 210 62 / 0.35); stroke: #ffd23e; stroke-width: 4; animation: beckon 0.8s ease-in-out infinite alternate; }
 
-.halo { fill: rgb(255 255 255 / 0.35); stroke: white; stroke-width: 2; }
+.fox-trail { --ink: white; }
+.trail, .tether { fill: none; stroke: var(--ink); stroke-linecap: round; stroke-linejoin: round; }
+.trail { stroke-width: 4; opacity: 0.4; }
+.tether { stroke-width: 2.5; stroke-dasharray: 0 7; }
+
+.callout text { fill: var(--ink); stroke: white; stroke-width: 6; stroke-linejoin: round; paint-order: stroke; font: italic 700 22px var(--font-heading); text-anchor: middle; animation: pop 0.25s ease-out; }
+
+.compass path { fill: #ffd23e; stroke: #6b5738; stroke-linejoin: round; }
+.compass circle { fill: rgb(255 255 255 / 0.35); stroke: white; stroke-width: 2; }
 .fan { fill: rgb(255 255 255 / 0.22); stroke: rgb(255 255 255 / 0.8); stroke-dasharray: 3 4; transition: fill 0.2s; }
 .after-fox .fan { fill: rgb(255 90 110 / 0.45); stroke: rgb(200 35 30 / 0.75); stroke-dasharray: none; }
 
 @keyframes beckon { from { scale: 0.8; } }
+@keyframes pop { from { scale: 0.3; opacity: 0; } }

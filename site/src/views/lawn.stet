@@ -1,9 +1,12 @@
 // Everything in the park that changes during a chase. It's drawn over the scenery.
 import ./animals
 import ../picture
-import ../rules/run { Run }
+import ../rules/run { Run, Switch }
 import ../rules/park { Gate }
 import ../rules/runners { Body, Dog, Runner }
+
+const trail_ticks = 110
+const callout_ticks = 36
 
 pub view Lawn(run: Run, blend: F64) {
   <svg class="lawn" viewBox={picture.view_box} role="img" aria-label="The park">
@@ -15,13 +18,26 @@ pub view Lawn(run: Run, blend: F64) {
         is_next={i == run.chase.gates_passed}
       />
     }
+    <g class="fox-trail"><Trail run={run} runner={:fox}/></g>
+    for dog in run.chase.field.dogs key dog.breed {
+      <g class="{dog.breed.name}">
+        <Trail run={run} runner={:dog(dog.breed)}/>
+        if dog.target != :fox {
+          ends = [
+            shown(run, :dog(dog.breed), blend).position,
+            shown(run, dog.target, blend).position,
+          ]
+          <path class="tether" d={picture.line_through(ends)}/>
+        }
+      </g>
+    }
     for dog in run.chase.field.dogs key dog.breed {
       <Chaser dog={dog} body={shown(run, :dog(dog.breed), blend)}/>
     }
-    <g class="fox" transform={picture.placement(shown(run, :fox, blend))}>
-      <circle class="halo" r="27"/>
-      <animals.Fox/>
-    </g>
+    <Player body={shown(run, :fox, blend)} exit={run.chase.exit()}/>
+    for switch in run.switches key (switch.tick, switch.breed) {
+      if run.chase.ticks < switch.tick + callout_ticks { <Callout switch={switch}/> }
+    }
   </svg>
 }
 
@@ -52,5 +68,34 @@ view Chaser(dog: Dog, body: Body) {
   >
     <path class="fan" d={picture.fan()}/>
     <animals.Dog breed={dog.breed}/>
+  </g>
+}
+
+// An arrow on the ring round the fox points to the next gate.
+view Player(body: Body, exit: Gate) {
+  <g
+    class="compass"
+    transform={picture.placement(Body { ..body, heading: body.position.heading_to(exit.center) })}
+  >
+    <circle r="27"/>
+    <path d="M 31 -8 L 43 0 L 31 8 Z"/>
+  </g>
+  <g class="fox" transform={picture.placement(body)}><animals.Fox/></g>
+}
+
+view Trail(run: Run, runner: Runner) {
+  live points = run.curve(runner, max(run.chase.ticks - trail_ticks, 0), run.chase.ticks)
+
+  <path class="trail" d={picture.line_through(@points)}/>
+}
+
+view Callout(switch: Switch) {
+  <g
+    class="callout {switch.breed.name}"
+    transform={picture.at(park.inside_fence(switch.position, clearance: 45))}
+  >
+    <text y="-26">
+      if switch.is_brush { "Brush!" } else if switch.target == :fox { "You!" } else { "Woof!" }
+    </text>
   </g>
 }

@@ -30,4 +30,23 @@
   animation: appear 0.3s ease-out;
 }
 
+.spiral {
+  position: absolute;
+  top: 8px;
+  left: 50%;
+  display: flex;
+  align-items: center;
+  gap: 10px;
+  padding: 4px 16px;
+  border-radius: 99px;
+  background: var(--paper);
+  font-weight: 600;
+  white-space: nowrap;
+  translate: -50%;
+  pointer-events: none;
+}
+
+.spiral progress { width: 70px; }
+.spiral.earned { background: #ffd23e; animation: appear 0.3s ease-out; }
+
 @keyframes appear { from { opacity: 0; scale: 0.85; } }

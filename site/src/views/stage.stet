@@ -6,6 +6,7 @@ import ./scenery { Scenery }
 import ../controls
 import ../game
 import ../rules/chase { closing_time }
+import ../rules/run { spiral_goal }
 import ../rules/runners { ticks_per_second }
 
 pub view Stage() {
@@ -20,6 +21,9 @@ pub view Stage() {
         <Scenery place={game.run.chase.park}/>
         <Lawn run={game.run} blend={game.blend}/>
       </div>
+      if game.phase == :running and game.run.spiral_ticks > 0 {
+        <SpiralMeter ticks={game.run.spiral_ticks}/>
+      }
       match game.phase {
         :ready => <Welcome/>
         :running => if game.countdown > 0 {
@@ -52,6 +56,17 @@ view Scoreboard() {
       <Icon name={icons.pause}/>
     </button>
   </div>
+}
+
+view SpiralMeter(ticks: Int) {
+  <p class="spiral" class.earned={ticks >= spiral_goal}>
+    if ticks >= spiral_goal {
+      "A spiral! They're all chasing each other."
+    } else {
+      "Nobody is chasing you…"
+      <progress aria-label="Time toward a spiral" max={spiral_goal} value={ticks}></progress>
+    }
+  </p>
 }
 
 view Welcome() {
