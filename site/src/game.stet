@@ -12,8 +12,7 @@ const slow_motion = 0.55
 pub type Phase = ready | running | paused | over
 
 pub var phase = Phase.ready
-var deal = random_deal()
-pub var run = Run(:green, @deal)
+pub var run = Run(:green, random_deal())
 pub var countdown = 0
 
 // How far the picture has got from the tick before to the latest one, from 0 to 1.
@@ -37,7 +36,7 @@ pub fn toggle_pause() {
 
 // The dogs keep their habits, so what the player has learned about them is still of use.
 pub fn try_again() {
-  @run = Run(@run.chase.park, @deal)
+  @run = Run(@run.chase.park, @run.deal)
   start()
 }
 

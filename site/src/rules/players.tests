@@ -1,7 +1,9 @@
 // Automatic players, which the tests use to play whole rounds.
 import ./chase { Chase }
 import ./geometry { Heading, pixel }
-import ./park { Gate }
+import ./habits { Deal }
+import ./park { Gate, Park }
+import ./run { Run }
 import ./runners { Body }
 
 // This one runs for the next gate, and takes no notice of the dogs.
@@ -32,4 +34,11 @@ pub fn dodge(fox: Body, chasers: [Body], gate: Gate, nerve: u8 = 75) -> Heading 
 pub fn across(fox: Body, dog: Body) -> Heading {
   right = (dog.heading + 90) % 360
   if geometry.angle_between(fox.heading, right) <= 90 { right } else { (right + 180) % 360 }
+}
+
+// A whole round by the swerving player.
+pub fn finished(place: Park, deal: Deal) -> Run {
+  var run = Run(place, deal)
+  while run.chase.outcome is none { run.step(swerving(run.chase)) }
+  run
 }

@@ -15,6 +15,7 @@ pub data Frame { field: Field, exit: Point }
 pub data Switch { tick: Size, breed: Breed, target: Runner, position: Point, is_brush: Bool }
 
 pub type Run {
+  pub readonly deal: Deal,
   pub readonly chase: Chase,
   pub readonly frames: List<Frame>,
   pub readonly switches: List<Switch> = [],
@@ -26,7 +27,7 @@ pub type Run {
 
 pub fn Run.new(place: Park, deal: Deal) -> Run {
   chase = Chase(place, deal)
-  Run { chase, frames: [frame_of(chase)] }
+  Run { deal, chase, frames: [frame_of(chase)] }
 }
 
 fn frame_of(chase: Chase) -> Frame { Frame { field: chase.field, exit: chase.exit().center } }

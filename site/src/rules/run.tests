@@ -1,10 +1,4 @@
-import ./players
-
-fn finished(place: Park, deal: Deal) -> Run {
-  var run = Run(place, deal)
-  while run.chase.outcome is none { run.step(players.swerving(run.chase)) }
-  run
-}
+import ./players { finished }
 
 test "a curve has a point for each tick" {
   var run = Run(:green, 0)

@@ -1,0 +1,34 @@
+// An escape as text for a link. A chase always plays out the same way, so the text needs only the
+// park, the deal and a letter for each of the fox's turns.
+import ./habits { Deal }
+import ./park { Park }
+import ./run { Run }
+import ./runners { fox_turn_limit }
+
+// These stand for the turns from the hardest left to the hardest right.
+const letters = "abcdefghijklmnopq"
+
+expect letters.size == 2 * fox_turn_limit + 1
+
+pub fn encode(escape: Run) -> Text {
+  var code = "{escape.chase.park.name}-{escape.deal}-"
+  for i in 1..escape.frames.size {
+    turn = escape.frames[i].field.fox.heading - escape.frames[i - 1].field.fox.heading
+    code.push_char(Char(letters[(turn + fox_turn_limit).floor_mod(360)]))
+  }
+
+  code
+}
+
+// This is none unless the turns lead to an escape, and stop there.
+pub fn decode(code: Str) -> Run? {
+  [place, deal, turns] = code.split('-').list() else return none
+  var run = Run(try Park.from_name(place), try Deal.of(try deal.to_int()))
+  for letter in turns.bytes {
+    if run.chase.outcome is not none { return none }
+    turn = (try letters.find(letter)) - fox_turn_limit
+    run.step((run.chase.field.fox.heading + turn).floor_mod(360))
+  }
+
+  if run.chase.outcome == :escaped { run } else { none }
+}

@@ -1,0 +1,18 @@
+import ./players { finished }
+
+test "an escape comes back from its code exactly, and any other ending doesn't come back" {
+  run = finished(each(Park.all), each(3, 22))
+  expect decode(encode(run)) == if run.chase.outcome == :escaped { some(run) } else { none }
+}
+
+test "a code that's been cut short, added to or damaged is refused" {
+  code = encode(finished(:green, 3))
+  expect decode(code) is not none
+  expect decode(code.first_bytes(code.size - 1)) is none
+  expect decode("{code}i") is none
+  for (good, bad) in [("green", "beach"), ("-3-", "-24-"), ("-3-", "--"), ("i", "é")] {
+    expect decode(code.replace(good, bad)) is none
+  }
+}
+
+test "text that isn't a code is refused" (text: Text) { expect decode(text) is none }
