@@ -5,7 +5,7 @@
 :root {
   --font-heading: "Iowan Old Style", "Palatino Linotype", Palatino, Georgia, serif;
   --radius: 12px;
-  --background: #f8f1e0;
+  --background: light-dark(#f8f1e0, #1d1915);
   --paper: #fffcf3;
   --rule: #e2d6ba;
 }

@@ -1,9 +1,13 @@
+import router
 import widgets/shortcuts
+import widgets/toasts
 import ./controls
 import ./game
+import ./rules/share
 import ./views/guide { HabitGuide }
 import ./views/pack { Pack }
 import ./views/stage { Stage }
+import ./views/study { Study }
 
 type Shortcut = pause
 
@@ -19,16 +23,30 @@ fn press_key(event: KeyEvent) {
   }
 }
 
+task open_link {
+  code = router.query("escape") else return
+  match share.decode(code) {
+    some(escape) => game.show(escape)
+    none =>
+      toasts.show("That link doesn't hold a whole escape, so here's a new game.", kind: :warning)
+  }
+}
+
 view Page() {
   <div class="page light" on.keydown={press_key(event)} on.keyup={controls.release(event)}>
     <header><h1>"Four Ways to Chase"</h1></header>
     <main>
-      <Stage/>
-      <aside>
-        <Pack dogs={game.run.chase.field.dogs}/>
-        <div class="bar"><h2>"Which dog has which habit?"</h2></div>
-        <HabitGuide/>
-      </aside>
+      if game.phase == :escaped {
+        <Study escape={game.run}/>
+      } else {
+        <Stage/>
+        <aside>
+          <Pack dogs={game.run.chase.field.dogs}/>
+          <div class="bar"><h2>"Which dog has which habit?"</h2></div>
+          <HabitGuide/>
+        </aside>
+      }
     </main>
+    <toasts.ToastList/>
   </div>
 }

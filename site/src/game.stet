@@ -9,7 +9,7 @@ import ./rules/runners { Field, ticks_per_second }
 const danger = 105 * pixel
 const slow_motion = 0.55
 
-pub type Phase = ready | running | paused | over
+pub type Phase = ready | running | paused | lost | escaped
 
 pub var phase = Phase.ready
 pub var run = Run(:green, random_deal())
@@ -40,6 +40,12 @@ pub fn try_again() {
   start()
 }
 
+// Shows an escape that came in a link.
+pub fn show(take escape: Run) {
+  @run = escape
+  @phase = :escaped
+}
+
 task play {
   run while @phase == :running
 
@@ -60,7 +66,7 @@ task play {
     advance(seconds * rate)
   }
 
-  @phase = :over
+  @phase = if @run.chase.outcome == :escaped { :escaped } else { :lost }
 }
 
 fn wanted_rate(field: Field) -> F64 {

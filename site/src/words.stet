@@ -1,5 +1,6 @@
 // Wording that several parts of the page share.
-import ./rules/runners { Habit, Runner }
+import ./rules/park { Course }
+import ./rules/runners { Habit, Runner, ticks_per_second }
 
 pub table habit_name(habit: Habit) -> Str {
   :straight => "Runs straight"
@@ -21,3 +22,15 @@ pub fn runner_name(runner: Runner) -> Text {
     :dog(breed) => breed.dog_name
   }
 }
+
+pub fn gate_name(course: Course, index: Int) -> Text {
+  if index == course.gates.size - 1 { "Out" } else { "{index + 1}" }
+}
+
+// This rounds down, so that a spiral that fell just short doesn't look long enough.
+pub fn seconds(ticks: Size) -> Text {
+  tenths = ticks * 10 / ticks_per_second
+  "{tenths / 10}.{tenths % 10} s"
+}
+
+expect seconds(119) == "2.9 s" and seconds(120) == "3.0 s"

@@ -77,13 +77,13 @@ fn Chase.next_dog(self, dog: Dog) -> Dog {
   var next = dog
   if attention.new_target(dog, @field) is some(target) { next.switch_to(target) }
   aim = habits.aim(next, @field, @exit().center)
-  pace = if @is_loose(dog.breed) { @pace_at(dog.body.position, @park.pace) } else { 0 }
+  pace = if @ticks >= release_tick(dog.breed) { @pace_at(dog.body.position, @park.pace) } else { 0 }
   next.run_toward(aim, pace)
   next
 }
 
 // The dogs set off one after another, so that the player can see what each of them does.
-pub fn Chase.is_loose(self, breed: Breed) -> Bool { @ticks >= Int(breed) * release_gap }
+pub fn release_tick(breed: Breed) -> Int { Int(breed) * release_gap }
 
 // A hedge slows down anyone who pushes through it.
 fn Chase.pace_at(self, position: Point, in_the_open: Pace) -> Pace {

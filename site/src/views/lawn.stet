@@ -4,6 +4,7 @@ import ../picture
 import ../rules/run { Run, Switch }
 import ../rules/park { Gate }
 import ../rules/runners { Body, Dog, Runner }
+import ../words
 
 const trail_ticks = 110
 const callout_ticks = 36
@@ -13,7 +14,7 @@ pub view Lawn(run: Run, blend: F64) {
     for i, gate in run.chase.course.gates key i {
       <GateSign
         gate={gate}
-        label={if i == run.chase.course.gates.size - 1 { "Out" } else { "{i + 1}" }}
+        label={words.gate_name(run.chase.course, i)}
         is_passed={i < run.chase.gates_passed}
         is_next={i == run.chase.gates_passed}
       />

@@ -32,7 +32,8 @@ pub view Stage() {
         :paused => <Card title="Paused" button="Keep running" on.press={game.start()}>
           <p>"The dogs are getting their breath back."</p>
         </Card>
-        :over => <Ending/>
+        :lost => <Loss/>
+        :escaped => {}
       }
     </div>
   </section>
@@ -80,15 +81,13 @@ view Welcome() {
   </Card>
 }
 
-view Ending() {
-  match game.run.chase.outcome {
-    some(:caught(breed)) => <Setback title="{breed.dog_name} got the ball back">
+view Loss() {
+  if game.run.chase.outcome is some(:caught(breed)) {
+    <Setback title="{breed.dog_name} got the ball back">
       "When a red fan is about to reach you, swerve so that you run across it, and not along it."
     </Setback>
-    some(:locked_in) => <Setback title="The park has closed">
-      "You have one minute to get out."
-    </Setback>
-    some(:escaped) | none => <Setback title="You got away">"Well run."</Setback>
+  } else {
+    <Setback title="The park has closed">"You have one minute to get out."</Setback>
   }
 }
 

@@ -1,0 +1,100 @@
+// The pursuit curves of an escape. Its colors are attributes and not CSS, so that the element can
+// be saved as a file just as it is.
+import ../picture
+import ../rules/park { Gate, height, width }
+import ../rules/run { Run }
+import ../rules/runners { Breed }
+import ../words
+import ../rules/chase
+
+const paper = "#fffcf3"
+const fox_ink = "#e0501b"
+const ticks_between_sight_lines = 5
+
+// These match --ink in style.css.
+table ink(breed: Breed) -> Literal {
+  :greyhound => "#2468c0"
+  :dalmatian => "#33303c"
+  :poodle    => "#c9347f"
+  :corgi     => "#a36f00"
+}
+
+pub view Drawing(escape: Run, spotlight: Breed?) {
+  <svg id="drawing" viewBox={picture.view_box} role="img" aria-label="The pursuit curves">
+    <rect width={width} height={height} fill={paper}/>
+    <g fill="#e6edd4">
+      for i, bush in escape.chase.course.bushes key i {
+        <circle r="19" transform={picture.at(bush)}/>
+      }
+    </g>
+    for i, gate in escape.chase.course.gates key i {
+      <GateMark gate={gate} label={words.gate_name(escape.chase.course, i)}/>
+    }
+    <g fill="none" stroke-linecap="round" stroke-linejoin="round">
+      for breed in Breed.all {
+        <Pursuit escape={escape} breed={breed} spotlight={spotlight}/>
+      }
+      <path
+        class="fox-curve"
+        d={picture.line_through(escape.curve(:fox, 0, escape.chase.ticks))}
+        stroke={fox_ink}
+        stroke-width="3.5"
+        stroke-dasharray="0.1 7"
+      />
+    </g>
+    <circle r="6" fill={fox_ink} transform={picture.at(escape.frames[0].field.fox.position)}/>
+  </svg>
+}
+
+view GateMark(gate: Gate, label: Str) {
+  <g transform={picture.at(gate.center)} fill="#8d9a6c">
+    <text
+      font-family="Georgia, serif"
+      font-size="20"
+      text-anchor="middle"
+      dominant-baseline="central"
+    >
+      {label}
+    </text>
+  </g>
+}
+
+view Pursuit(escape: Run, breed: Breed, spotlight: Breed?) {
+  live curve = escape.curve(:dog(breed), 0, escape.chase.ticks)
+  live sight = sight_lines(escape, breed)
+  live is_dimmed = spotlight is some(other) and other != breed
+
+  <g class="pursuit {breed.name}" stroke={ink(breed)} opacity={if @is_dimmed { 0.22 } else { 1.0 }}>
+    if not @is_dimmed {
+      <path
+        class="sight"
+        d={@sight}
+        stroke-width="0.6"
+        opacity={if spotlight == breed { 0.5 } else { 0.17 }}
+      />
+    }
+    <path class="curve" d={picture.line_through(@curve)} pathLength="1" stroke-width="2.6"/>
+    <circle r="5" fill={ink(breed)} transform={picture.at(@curve[0])}/>
+    for switch in escape.switches.filter(switch => switch.breed == breed) key switch.tick {
+      <circle
+        class="switch"
+        r="5"
+        fill={paper}
+        stroke-width="2"
+        transform={picture.at(switch.position)}
+      />
+    }
+  </g>
+}
+
+// Lines from a dog to its target. If it runs straight at its target, they're tangent to its curve.
+fn sight_lines(escape: Run, breed: Breed) -> Text {
+  var lines = List<Text>()
+  for tick in chase.release_tick(breed)..escape.frames.size by ticks_between_sight_lines {
+    field = escape.frames[tick].field
+    dog = field.dog(breed)
+    lines.push(picture.line_through([dog.body.position, field.body(dog.target).position]))
+  }
+
+  lines.join(" ")
+}

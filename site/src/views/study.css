@@ -1,0 +1,4 @@
+.study { container-type: inline-size; }
+.sheet { overflow: hidden; border-radius: 16px; box-shadow: 0 3px 14px rgb(70 50 10 / 0.22); }
+.sheet .board { width: 100cqw; border-radius: 0; box-shadow: none; }
+.legend { margin-top: 6px; color: var(--muted-foreground); font-size: 0.8rem; }

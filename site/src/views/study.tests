@@ -1,0 +1,57 @@
+import test_tabs { BrowserTab, css, open_tab }
+import ../helpers { play, points, running_tab }
+import ../rules/players { finished }
+import ../rules/run { Run }
+import ../rules/runners { Breed }
+import ../rules/share
+
+with test_tabs
+
+// In this deal Dash copies, Domino runs straight, Fifi aims ahead and Biscuit cuts off.
+fn sample() -> Run { finished(:common, 3) }
+
+fn sample_tab() -> BrowserTab { open_tab("/?escape={share.encode(sample())}") }
+
+test "an escape that's played by the keys ends in a drawing of the way that the fox went" {
+  set_time_limit(120s)
+  tab = running_tab()
+  play(tab, :green, 900)
+  expect tab.is_visible("Escaped from Puppy Green")
+  route = points(tab, ".fox-curve")
+  expect route[0] == helpers.point_of(400.0, 320.0)
+  expect route[route.size - 1].is_within(3900, helpers.point_of(925.0, 320.0))
+}
+
+test "each dog's curve, sight lines and switches are drawn from its own chase" {
+  (tab, escape) = (sample_tab(), sample())
+  for breed in Breed.all {
+    dogs = escape.frames.map(frame => frame.field.dog(breed))
+    expect points(tab, ".{breed.name} .curve") == dogs.map(dog => dog.body.position)
+
+    var switches = 0
+    for i in 1..dogs.size {
+      if dogs[i].target != dogs[i - 1].target { switches += 1 }
+    }
+
+    expect tab.count(css(".{breed.name} .switch")) == switches
+
+    ends = points(tab, ".{breed.name} .sight")
+    expect ends.size > 100
+    for line in 0..ends.size / 2 {
+      tick = 80 * Int(breed) + 5 * line
+      expect ends[2 * line] == dogs[tick].body.position
+      expect ends[2 * line + 1] == escape.frames[tick].field.body(dogs[tick].target).position
+    }
+  }
+}
+
+test "a damaged link says so, and opens a new game" {
+  tab = open_tab("/?escape=green-3-iii")
+  expect tab.is_visible("That link doesn't hold a whole escape, so here's a new game.")
+  expect tab.is_visible("Run!")
+}
+
+test "the escape's figures are shown" {
+  // It took 732 ticks. The last dog left the fox at tick 341, and one came back to it at 581.
+  expect sample_tab().texts(css(".figure")) == ["Time 18.3 s", "Brushes 3", "Longest spiral 6.0 s"]
+}
