@@ -30,6 +30,8 @@ main { display: grid; grid-template-columns: minmax(0, 1fr) 320px; gap: 20px; }
 .bar h2 { margin-right: auto; font-size: 1.2rem; }
 .bar b { font-variant-numeric: tabular-nums; }
 
+.onward { width: 100%; min-height: 2.75rem; margin: 6px 0; font-size: 1rem; }
+
 .board { position: relative; overflow: hidden; border-radius: 16px; box-shadow: 0 3px 14px rgb(70 50 10 / 0.22); }
 
 @media (prefers-reduced-motion: reduce) {

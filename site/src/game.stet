@@ -2,8 +2,9 @@
 import ./controls
 import ./rules/habits { Deal }
 import ./rules/geometry { pixel }
+import ./rules/quiz { Quiz }
 import ./rules/run { Run }
-import ./rules/runners { Field, ticks_per_second }
+import ./rules/runners { Breed, Field, Habit, ticks_per_second }
 
 // Time slows down while a chaser is this close, to give the player a chance to swerve.
 const danger = 105 * pixel
@@ -13,6 +14,7 @@ pub type Phase = ready | running | paused | lost | escaped
 
 pub var phase = Phase.ready
 pub var run = Run(:green, random_deal())
+pub var quiz = Quiz()
 pub var countdown = 0
 
 // How far the picture has got from the tick before to the latest one, from 0 to 1.
@@ -45,6 +47,10 @@ pub fn show(take escape: Run) {
   @run = escape
   @phase = :escaped
 }
+
+pub fn guess(breed: Breed, habit: Habit) { @quiz.choose(breed, habit) }
+
+pub fn check_guesses() { @quiz.check() }
 
 task play {
   run while @phase == :running

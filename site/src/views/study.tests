@@ -55,3 +55,35 @@ test "the escape's figures are shown" {
   // It took 732 ticks. The last dog left the fox at tick 341, and one came back to it at 581.
   expect sample_tab().texts(css(".figure")) == ["Time 18.3 s", "Brushes 3", "Longest spiral 6.0 s"]
 }
+
+fn name_habits(tab: BrowserTab, habits: [Str]) {
+  for i, dog in ["Dash", "Domino", "Fifi", "Biscuit"] { tab.click("{dog}: {habits[i]}") }
+}
+
+test "the answers say which guesses were right, and what the others should have been" {
+  tab = sample_tab()
+  name_habits(tab, ["Copies", "Aims ahead", "Cuts off", "Runs straight"])
+  expect tab.count(css(".answer")) == 0
+  tab.click("Check my answers")
+  expect tab.is_visible("You named 1 of 4") and tab.count(css(".choices")) == 0
+  expect tab.texts(css(".answer b")) == ["Copies", "Runs straight", "Aims ahead", "Cuts off"]
+  expect tab.texts(css(".answer > span"))
+    == ["Right", "You said: Aims ahead", "You said: Cuts off", "You said: Runs straight"]
+}
+
+test "the answers can't be checked while two dogs would share a habit" {
+  tab = sample_tab()
+  name_habits(tab, ["Copies", "Aims ahead", "Cuts off", "Copies"])
+  expect tab.attribute("Dash: Copies", "aria-pressed") == "false"
+  expect tab.is_disabled("Check my answers")
+  tab.click("Dash: Runs straight")
+  expect tab.is_enabled("Check my answers")
+}
+
+test "tracing a dog leaves only its sight lines, until it's pressed again" {
+  tab = sample_tab()
+  tab.click("Trace Fifi")
+  expect tab.count(css(".sight")) == 1 and tab.count(css(".poodle .sight")) == 1
+  tab.click("Trace Fifi")
+  expect tab.count(css(".sight")) == 4
+}

@@ -1,0 +1,86 @@
+// The cards on which the player names each dog's habit, and then sees the answers.
+import icons { Icon }
+import ./portraits { Portrait }
+import ../game
+import ../rules/runners { Breed, Dog, Habit }
+import ../words
+
+pub view Naming(edit spotlight: Breed?) {
+  live score = game.quiz.score(game.run.chase.field)
+
+  <div class="bar">
+    <h2 id="verdict" tabindex="-1" autofocus>
+      if game.quiz.is_checked { "You named {@score} of 4" } else { "Name each dog's habit" }
+    </h2>
+  </div>
+  for dog in game.run.chase.field.dogs key dog.breed {
+    <Question dog={dog} spotlight={edit @spotlight}/>
+  }
+  if not game.quiz.is_checked {
+    <button
+      class="primary onward"
+      disabled={not game.quiz.is_complete()}
+      on.click={
+        game.check_guesses()
+        Window.focus("verdict")
+      }
+    >
+      "Check my answers"
+    </button>
+    for habit in Habit.all {
+      <p class="reminder"><b>"{words.habit_name(habit)}. "</b> {words.habit_sign(habit)}</p>
+    }
+  }
+}
+
+view Question(dog: Dog, edit spotlight: Breed?) {
+  live is_lit = @spotlight == dog.breed
+
+  <div
+    class="question {dog.breed.name}"
+    class.lit={@is_lit}
+    role="group"
+    aria-label={dog.breed.dog_name}
+  >
+    <div class="who">
+      <Portrait breed={dog.breed}/>
+      <h3>{dog.breed.dog_name}</h3>
+      <button
+        class="ghost small"
+        aria-label="Trace {dog.breed.dog_name}"
+        aria-pressed={@is_lit}
+        on.click={@spotlight = if @is_lit { none } else { dog.breed }}
+      >
+        <Icon name={icons.search}/> "Trace"
+      </button>
+    </div>
+    if game.quiz.is_checked { <Answer dog={dog}/> } else { <Choices breed={dog.breed}/> }
+  </div>
+}
+
+view Choices(breed: Breed) {
+  <div class="choices">
+    for habit in Habit.all {
+      <button
+        aria-label="{breed.dog_name}: {words.habit_name(habit)}"
+        aria-pressed={game.quiz.guess(breed) == habit}
+        on.click={game.guess(breed, habit)}
+      >
+        {words.habit_name(habit)}
+      </button>
+    }
+  </div>
+}
+
+view Answer(dog: Dog) {
+  guess = game.quiz.guess(dog.breed) else return
+
+  <p class="answer">
+    <b>{words.habit_name(dog.habit)}</b>
+    if guess == dog.habit {
+      <span class="success"><Icon name={icons.check}/> "Right"</span>
+    } else {
+      <span class="danger"><Icon name={icons.x}/> "You said: {words.habit_name(guess)}"</span>
+    }
+  </p>
+}
