@@ -5,6 +5,10 @@ import ./runners { Breed, Dog, Field, Habit }
 
 const longest_lead = 240 * pixel
 
+// Within this range of its target, a dog that cuts off turns back to close in. Otherwise a dog that
+// chased it would only follow it from gate to gate, and the two would never spiral.
+const closing_range = 170 * pixel
+
 // A copycat goes mostly where its neighbor does, and leans a little toward its own target.
 const copied_length = 90 * pixel
 const lean_length = 45 * pixel
@@ -15,13 +19,14 @@ const fence_clearance = 20
 pub fn aim(dog: Dog, field: Field, exit: Point) -> Point {
   here = dog.body.position
   target = field.body(dog.target)
+  gap = here.distance(target.position)
   wanted = match dog.habit {
     :straight => target.position
-    :lead => {
-      lead = min(here.distance(target.position) * 4 / 5, longest_lead)
-      target.position.moved(target.heading, lead)
+    :lead => target.position.moved(target.heading, min(gap * 4 / 5, longest_lead))
+    :cut_off => {
+      cut = min(target.position.distance(exit) * 2 / 3, gap * gap / closing_range)
+      target.position.moved(target.position.heading_to(exit), cut)
     }
-    :cut_off => Point { x: (target.position.x + exit.x) / 2, y: (target.position.y + exit.y) / 2 }
     :mimic => {
       copied = here.moved(field.body(field.closest_runner(dog)).heading, copied_length)
       copied.moved(here.heading_to(target.position), lean_length)

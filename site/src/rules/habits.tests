@@ -14,8 +14,12 @@ test "one aims ahead, and further ahead of a distant target, up to a limit" {
   expect greyhound_aim(field_with(body_at(800, 300, 90), habit: :lead)) == at_pixel(800, 540)
 }
 
-test "one gets between its target and the exit" {
-  expect greyhound_aim(field_with(body_at(400, 300, 90), habit: :cut_off)) == at_pixel(600, 200)
+test "one gets between its target and the exit, and closes in once it's near" {
+  expect greyhound_aim(field_with(body_at(500, 100, 90), habit: :cut_off)) == at_pixel(700, 100)
+
+  // The fox is 85 pixels off, which is half of the closing range, and the exit is due south of it.
+  near = field_with(body_at(385, 300, 0), habit: :cut_off)
+  expect aim(near.dog(:greyhound), near, at_pixel(385, 600)) == Point { x: 38_500, y: 34_250 }
 }
 
 test "one copies whoever is closest, whether that's the fox or a dog" {

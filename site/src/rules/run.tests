@@ -19,8 +19,16 @@ test "the switches alone tell whom each dog was chasing at every tick" {
 
     expect frame.field.dogs.map(dog => dog.target) == targets
   }
+}
 
-  expect 0 < run.brushes() < run.switches.size
+test "only the switches that the fox causes by crossing its own chaser are brushes" {
+  run = finished(:common, 3)
+
+  // At 386 the fox wins a dog back, and at 499 one of its chasers is drawn off by another dog.
+  expect [386, 499].all(tick => run.switches.any(switch => switch.tick == tick))
+  expect run.switches.filter(switch => switch.is_brush).map(switch => Int(switch.tick))
+    == [134, 295]
+  expect run.brushes() == 2
 }
 
 test "the longest spiral is the longest stretch in which nobody chased the fox" {

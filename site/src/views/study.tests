@@ -52,8 +52,8 @@ test "a damaged link says so, and opens a new game" {
 }
 
 test "the escape's figures are shown" {
-  // It took 732 ticks. The last dog left the fox at tick 341, and one came back to it at 581.
-  expect sample_tab().texts(css(".figure")) == ["Time 18.3 s", "Brushes 3", "Longest spiral 6.0 s"]
+  // It took 769 ticks, with brushes at 134 and 295. From tick 501 on, no dog was after the fox.
+  expect sample_tab().texts(css(".figure")) == ["Time 19.2 s", "Brushes 2", "Longest spiral 6.7 s"]
 }
 
 fn name_habits(tab: BrowserTab, habits: [Str]) {
