@@ -17,7 +17,10 @@
 .corgi { --ink: #a36f00; --coat: #ecb653; --trim: #c98a2e; }
 
 /* The park is as large as it can be while it still fits in the window's height. */
-.page { max-width: max(1020px, (100dvh - 120px) * 1.5 + 380px); margin: 0 auto; padding: 0 20px 16px; }
+.page { max-width: max(1020px, (100dvh - var(--bars, 120px)) * 1.5 + 380px); margin: 0 auto; padding: 0 20px 16px; }
+
+/* The drawing is a little smaller than that, to leave room for the tools under it. */
+.page:has(.study) { --bars: 184px; }
 .page:focus { outline: none; }
 .page > header { display: flex; align-items: center; gap: 6px; min-height: 60px; }
 h1, h2, h3, p { margin: 0; }

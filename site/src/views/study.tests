@@ -1,5 +1,5 @@
-import test_tabs { BrowserTab, css, open_tab }
-import ../helpers { play, points, running_tab }
+import test_tabs { BrowserTab, css, open_tab, wait }
+import ../helpers { drawn, numbers, play, points, running_tab }
 import ../rules/players { finished }
 import ../rules/run { Run }
 import ../rules/runners { Breed }
@@ -86,4 +86,40 @@ test "tracing a dog leaves only its sight lines, until it's pressed again" {
   expect tab.count(css(".sight")) == 1 and tab.count(css(".poodle .sight")) == 1
   tab.click("Trace Fifi")
   expect tab.count(css(".sight")) == 4
+}
+
+test "the slider shows where everyone was, and which gate was next" {
+  tab = sample_tab()
+  tab.type("Moment", "140")
+  field = sample().frames[140].field
+  expect drawn(tab, ".fox") == field.fox
+  for dog in field.dogs { expect drawn(tab, ".{dog.breed.name} .dog") == dog.body }
+  expect numbers(tab, ".exit", "transform") == [790.0, 420.0]
+
+  // Domino has just been turned onto Dash.
+  expect points(tab, ".dalmatian .to-target")[1] == field.dog(:greyhound).body.position
+}
+
+test "where a dog aims is secret until the answers are checked" {
+  tab = sample_tab()
+  tab.type("Moment", "0")
+  expect tab.count(css(".aim")) == 0
+  name_habits(tab, ["Copies", "Runs straight", "Aims ahead", "Cuts off"])
+  tab.click("Check my answers")
+  expect numbers(tab, ".dalmatian .aim", "transform") == [400.0, 320.0]
+  expect numbers(tab, ".poodle .aim", "transform") == [640.0, 320.0]
+}
+
+test "a replay starts from the beginning, can be stopped, and ends on the drawing" {
+  tab = sample_tab()
+  tab.click("Replay")
+  wait(1s)
+  tab.click("Stop")
+  wait(1s)
+  expect 38 <= (tab.value("Moment").to_int() else 0) <= 40
+  expect tab.count(css(".snapshot")) == 1
+  tab.type("Moment", "750")
+  tab.click("Replay")
+  wait(1s)
+  expect tab.count(css(".snapshot")) == 0 and tab.is_visible("Replay")
 }

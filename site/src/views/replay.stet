@@ -1,0 +1,74 @@
+// One moment of an escape, drawn over its curves, and the controls that choose the moment.
+import icons { Icon }
+import ./animals
+import ../picture
+import ../rules/geometry { pixel }
+import ../rules/habits
+import ../rules/run { Frame }
+import ../rules/runners { Breed, Dog, ticks_per_second }
+import ../words
+
+const nose_line = 110 * pixel
+
+pub view Snapshot(frame: Frame, spotlight: Breed?, shows_aims: Bool) {
+  <svg class="snapshot" viewBox={picture.view_box} aria-hidden="true">
+    <circle class="exit" r="24" transform={picture.at(frame.exit)}/>
+    for dog in frame.field.dogs key dog.breed {
+      is_lit = (spotlight else dog.breed) == dog.breed
+      <g class="{dog.breed.name}" class.dimmed={not is_lit}>
+        if is_lit {
+          <Evidence dog={dog} frame={frame} shows_aim={shows_aims}/>
+        }
+        <g class="dog" transform={picture.placement(dog.body)}><animals.Dog breed={dog.breed}/></g>
+      </g>
+    }
+    <g class="fox" transform={picture.placement(frame.field.fox)}><animals.Fox/></g>
+  </svg>
+}
+
+// A habit shows in the difference between where a dog's target is and where its nose points.
+view Evidence(dog: Dog, frame: Frame, shows_aim: Bool) {
+  here = dog.body.position
+
+  <path class="to-target" d={picture.line_through([here, frame.field.body(dog.target).position])}/>
+  <path class="nose" d={picture.line_through([here, here.moved(dog.body.heading, nose_line)])}/>
+  if shows_aim {
+    <g class="aim" transform={picture.at(habits.aim(dog, frame.field, frame.exit))}>
+      <circle r="9"/>
+      <path d="M -14 0 H 14 M 0 -14 V 14"/>
+    </g>
+  }
+}
+
+pub view Scrubber(edit tick: Size, last: Size) {
+  var is_playing = false
+
+  task play {
+    run while @is_playing
+
+    if @tick == last { @tick = 0 }
+    var shown_until = await Window.next_frame()
+    tick_length = 1000.0 / F64(ticks_per_second)
+    while @tick < last {
+      now = await Window.next_frame()
+      due = ((now - shown_until) / tick_length).floor()
+      shown_until += due * tick_length
+      @tick = min(@tick + due.to_int_clamped(0, 4), last)
+    }
+
+    @is_playing = false
+  }
+
+  <button class="small replay" on.click={@is_playing = not @is_playing}>
+    if @is_playing { <Icon name={icons.pause}/> "Stop" } else { <Icon name={icons.play}/> "Replay" }
+  </button>
+  <input
+    type="range"
+    aria-label="Moment"
+    aria-valuetext={words.seconds(@tick)}
+    min="0"
+    max={last}
+    value={edit @tick}
+    on.pointerdown={@is_playing = false}
+  />
+}
