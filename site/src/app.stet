@@ -1,4 +1,5 @@
 import router
+import widgets/dialog
 import widgets/shortcuts
 import widgets/toasts
 import ./controls
@@ -6,6 +7,7 @@ import ./game
 import ./rules/share
 import ./views/guide { HabitGuide }
 import ./views/pack { Pack }
+import ./views/parks { ParkPicker }
 import ./views/stage { Stage }
 import ./views/study { Study }
 
@@ -34,7 +36,7 @@ task open_link {
 
 view Page() {
   <div class="page light" on.keydown={press_key(event)} on.keyup={controls.release(event)}>
-    <header><h1>"Four Ways to Chase"</h1></header>
+    <header><h1>"Four Ways to Chase"</h1><ParkPicker/></header>
     <main>
       if game.phase == :escaped {
         <Study escape={game.run}/>
@@ -47,6 +49,7 @@ view Page() {
         </aside>
       }
     </main>
+    <dialog.ConfirmDialog/>
     <toasts.ToastList/>
   </div>
 }

@@ -117,3 +117,13 @@ test "the arrow beside the fox points to the next gate" {
   // The gate is 220 pixels east of the fox, and 150 north.
   expect drawn(open_tab("/"), ".compass").heading == 326
 }
+
+test "choosing a park in the middle of a countdown or a chase stops it" {
+  tab = open_tab("/")
+  tab.click("Run!")
+  wait(each(700ms, 2s))
+  tab.click("Moonlight Heath, 0 rosettes")
+  wait(3s)
+  expect tab.is_visible("Run!") and drawn(tab, ".fox").position.x == 40_000
+  expect tab.texts(css(".gates")) == ["Gates 0 of 8"]
+}

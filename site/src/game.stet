@@ -1,8 +1,12 @@
 // The round that's being played, and the clock that drives it.
+import router
+import storage
 import ./controls
 import ./rules/habits { Deal }
 import ./rules/geometry { pixel }
+import ./rules/park { Park }
 import ./rules/quiz { Quiz }
+import ./rules/rosettes { Cabinet, Rosette }
 import ./rules/run { Run }
 import ./rules/runners { Breed, Field, Habit, ticks_per_second }
 
@@ -12,15 +16,27 @@ const slow_motion = 0.55
 
 pub type Phase = ready | running | paused | lost | escaped
 
+live saved = storage.slot("rosettes", Cabinet())
+pub live cabinet = @saved.value
+
 pub var phase = Phase.ready
-pub var run = Run(:green, random_deal())
+pub var run = Run(@cabinet.next_park(), random_deal())
 pub var quiz = Quiz()
+pub var is_from_link = false
 pub var countdown = 0
 
 // How far the picture has got from the tick before to the latest one, from 0 to 1.
 pub var blend = 0.0
 
 fn random_deal() -> Deal { Random.below(habits.deal_count) }
+
+pub fn new_round(place: Park) {
+  @run = Run(place, random_deal())
+  @quiz = Quiz()
+  @phase = :ready
+  if router.query("escape") is not none { router.replace("/") }
+  @is_from_link = false
+}
 
 // This starts the chase, or resumes it.
 pub fn start() {
@@ -45,12 +61,25 @@ pub fn try_again() {
 // Shows an escape that came in a link.
 pub fn show(take escape: Run) {
   @run = escape
+  @is_from_link = true
   @phase = :escaped
 }
 
 pub fn guess(breed: Breed, habit: Habit) { @quiz.choose(breed, habit) }
 
-pub fn check_guesses() { @quiz.check() }
+pub fn check_guesses() {
+  @quiz.check()
+  award_rosettes()
+}
+
+fn award_rosettes() {
+  // A link can be opened again and again, and may be someone else's escape.
+  if @is_from_link { return }
+  place = @run.chase.park
+  for rosette in Rosette.all {
+    if rosette.is_earned(@run, @quiz) { @saved.change(it => it.add(place, rosette)) }
+  }
+}
 
 task play {
   run while @phase == :running
@@ -72,6 +101,7 @@ task play {
     advance(seconds * rate)
   }
 
+  award_rosettes()
   @phase = if @run.chase.outcome == :escaped { :escaped } else { :lost }
 }
 

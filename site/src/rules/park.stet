@@ -1,4 +1,5 @@
 // The parks, with their gates and hedges.
+import json { Json }
 import ./geometry { Heading, Point, at_pixel, pixel }
 
 // Every park is this many pixels in size, and its fence is a margin in from the edge.
@@ -56,6 +57,8 @@ pub table Park | title: Str        | pace: Pace {
   frost        | "Frost Gardens"   | 92
   moon         | "Moonlight Heath" | 100
 }
+
+pub Park is Json
 
 pub fn Park.next(self) -> Park? { Park.all.get(Int(self) + 1) }
 

@@ -1,5 +1,6 @@
 // The cards on which the player names each dog's habit, and then sees the answers.
 import icons { Icon }
+import ./parks { Prizes }
 import ./portraits { Portrait }
 import ../game
 import ../rules/runners { Breed, Dog, Habit }
@@ -16,7 +17,9 @@ pub view Naming(edit spotlight: Breed?) {
   for dog in game.run.chase.field.dogs key dog.breed {
     <Question dog={dog} spotlight={edit @spotlight}/>
   }
-  if not game.quiz.is_checked {
+  if game.quiz.is_checked {
+    <Prizes/>
+  } else {
     <button
       class="primary onward"
       disabled={not game.quiz.is_complete()}

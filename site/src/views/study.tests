@@ -4,6 +4,7 @@ import ../rules/players { finished }
 import ../rules/run { Run }
 import ../rules/runners { Breed }
 import ../rules/share
+import ../words
 
 with test_tabs
 
@@ -11,16 +12,6 @@ with test_tabs
 fn sample() -> Run { finished(:common, 3) }
 
 fn sample_tab() -> BrowserTab { open_tab("/?escape={share.encode(sample())}") }
-
-test "an escape that's played by the keys ends in a drawing of the way that the fox went" {
-  set_time_limit(120s)
-  tab = running_tab()
-  play(tab, :green, 900)
-  expect tab.is_visible("Escaped from Puppy Green")
-  route = points(tab, ".fox-curve")
-  expect route[0] == helpers.point_of(400.0, 320.0)
-  expect route[route.size - 1].is_within(3900, helpers.point_of(925.0, 320.0))
-}
 
 test "each dog's curve, sight lines and switches are drawn from its own chase" {
   (tab, escape) = (sample_tab(), sample())
@@ -56,7 +47,7 @@ test "the escape's figures are shown" {
   expect sample_tab().texts(css(".figure")) == ["Time 19.2 s", "Brushes 2", "Longest spiral 6.7 s"]
 }
 
-fn name_habits(tab: BrowserTab, habits: [Str]) {
+fn name_habits(tab: BrowserTab, habits: List<Text>) {
   for i, dog in ["Dash", "Domino", "Fifi", "Biscuit"] { tab.click("{dog}: {habits[i]}") }
 }
 
@@ -122,4 +113,64 @@ test "a replay starts from the beginning, can be stopped, and ends on the drawin
   tab.click("Replay")
   wait(1s)
   expect tab.count(css(".snapshot")) == 0 and tab.is_visible("Replay")
+}
+
+// Works out the habits from the drawing alone, by finding the one deal that draws the same curves.
+fn deduce_habits(tab: BrowserTab) -> List<Text> {
+  route = points(tab, ".fox-curve")
+  curves = Breed.all.map(breed => points(tab, ".{breed.name} .curve"))
+  runs = List.filled_by(24, deal => {
+    var run = Run(:green, deal)
+    for tick in 0..300 { run.step(route[tick].heading_to(route[tick + 1])) }
+    run
+  })
+
+  matching = runs.filter(run => {
+    Breed.all.all(breed => run.curve(:dog(breed), 0, 300) == curves[Int(breed)][..301])
+  })
+
+  expect matching.size == 1
+  matching[0].chase.field.dogs.map(dog => "{words.habit_name(dog.habit)}")
+}
+
+test "a whole round: escape by the keys, read the habits off the drawing, and win rosettes" {
+  set_time_limit(180s)
+  tab = running_tab()
+  play(tab, :green, 900)
+  expect tab.is_visible("Escaped from Puppy Green")
+  route = points(tab, ".fox-curve")
+  expect route[0] == helpers.point_of(400.0, 320.0)
+  expect route[route.size - 1].is_within(3900, helpers.point_of(925.0, 320.0))
+  expect tab.is_visible("Puppy Green, 1 rosette")
+
+  name_habits(tab, deduce_habits(tab))
+  tab.click("Check my answers")
+  expect tab.is_visible("You named 4 of 4")
+  expect tab.texts(css(".prizes b")) == ["Escape", "Spiral: not this time", "Insight"]
+  tab.click("On to Blossom Walk")
+  expect tab.texts(css(".gates")) == ["Gates 0 of 6"] and tab.is_focused("Run!")
+
+  tab.reload()
+  expect tab.is_visible("Puppy Green, 2 rosettes")
+  expect tab.attribute("Blossom Walk, 0 rosettes", "aria-pressed") == "true"
+}
+
+test "an escape from a link wins nothing, and leaves the address when a new round begins" {
+  tab = sample_tab()
+  name_habits(tab, ["Copies", "Runs straight", "Aims ahead", "Cuts off"])
+  tab.click("Check my answers")
+  tab.click("Try this park yourself")
+  expect tab.attribute("Conker Common, 0 rosettes", "aria-pressed") == "true"
+  expect tab.address() == "/" and tab.is_visible("Run!")
+}
+
+test "leaving a drawing with the habits half named asks first" {
+  tab = sample_tab()
+  tab.click("Dash: Copies")
+  tab.click("Frost Gardens, 0 rosettes")
+  tab.click("Cancel")
+  expect tab.attribute("Dash: Copies", "aria-pressed") == "true"
+  tab.click("Frost Gardens, 0 rosettes")
+  tab.click("Leave")
+  expect tab.texts(css(".gates")) == ["Gates 0 of 8"]
 }

@@ -1,0 +1,28 @@
+import ./players { finished }
+
+fn earned(run: Run, quiz: Quiz) -> List<Rosette> {
+  Rosette.all.filter(rosette => rosette.is_earned(run, quiz))
+}
+
+test "a spiral earns its rosette only with an escape" {
+  var run = Run(:common, 3)
+  while not run.has_spiraled() { run.step(players.swerving(run.chase)) }
+  expect earned(run, Quiz()) == []
+  expect earned(finished(:common, 3), Quiz()) == [:escape, :spiral]
+}
+
+test "right guesses earn nothing until they're checked, so a rosette can't give them away" {
+  run = finished(:common, 3)
+  var quiz = Quiz()
+  for dog in run.chase.field.dogs { quiz.choose(dog.breed, dog.habit) }
+  expect not earned(run, quiz).has(:insight)
+  quiz.check()
+  expect earned(run, quiz).has(:insight)
+}
+
+test "a rosette belongs to its park, and is kept once" {
+  var cabinet = Cabinet()
+  for _ in 0..2 { cabinet.add(:green, :escape) }
+  expect cabinet.prizes.size == 1 and cabinet.next_park() == :blossom
+  expect not cabinet.has(:green, :spiral)
+}
