@@ -1,6 +1,7 @@
 // What an escape leaves behind: its drawing, and the question of which dog had which habit.
 import extra/zoomable { Zoomable }
 import ./drawing { Drawing }
+import ./keepsakes { Keepsakes }
 import ./naming { Naming }
 import ./replay { Scrubber, Snapshot }
 import ../game
@@ -32,7 +33,9 @@ pub view Study(escape: Run) {
         }
       </div>
     </Zoomable>
-    <div class="tools"><Scrubber tick={edit @tick} last={escape.chase.ticks}/></div>
+    <div class="tools">
+      <Scrubber tick={edit @tick} last={escape.chase.ticks}/><Keepsakes escape={escape}/>
+    </div>
     <p class="legend">
       if @is_replaying {
         "A dashed line joins a dog to its target, a thick one is the way it faces, and the next gate is yellow."

@@ -174,3 +174,24 @@ test "leaving a drawing with the habits half named asks first" {
   tab.click("Leave")
   expect tab.texts(css(".gates")) == ["Gates 0 of 8"]
 }
+
+test "a copied link shows a friend the same drawing, with the habits still to name" {
+  tab = sample_tab()
+  name_habits(tab, ["Copies", "Runs straight", "Aims ahead", "Cuts off"])
+  tab.click("Check my answers")
+  tab.click("Copy link")
+  link = tab.copied() else panic("nothing was copied")
+  (_, query) = link.cut('?')
+  friend = open_tab("/?{query else ""}", browser: "friend")
+  expect points(friend, ".corgi .curve") == points(tab, ".corgi .curve")
+  expect friend.is_disabled("Check my answers")
+}
+
+test "the saved drawing is an SVG file with the same curves" {
+  tab = sample_tab()
+  tab.click("Save drawing")
+  [file] = tab.downloads() else panic("there should be one download")
+  expect file.name == "Escape from Conker Common.svg"
+  expect file.text().starts_with(`<svg xmlns="http://www.w3.org/2000/svg"`)
+  expect file.text().contains(tab.attribute(css(".poodle .curve"), "d") else "no curve")
+}
