@@ -1,3 +1,4 @@
+import icons { Icon }
 import router
 import widgets/dialog
 import widgets/shortcuts
@@ -5,15 +6,19 @@ import widgets/toasts
 import ./controls
 import ./game
 import ./rules/share
+import ./sound
 import ./views/guide { HabitGuide }
 import ./views/pack { Pack }
 import ./views/parks { ParkPicker }
 import ./views/stage { Stage }
 import ./views/study { Study }
 
-type Shortcut = pause
+type Shortcut = pause | mute
 
-live commands = [shortcuts.Command { id: Shortcut.pause, label: "Pause or carry on", keys: "p" }]
+live commands = [
+  shortcuts.Command { id: Shortcut.pause, label: "Pause or carry on", keys: "p" },
+  shortcuts.Command { id: Shortcut.mute, label: "Turn the sound off or on", keys: "m" },
+]
 
 var listener = shortcuts.Listener()
 
@@ -22,6 +27,7 @@ fn press_key(event: KeyEvent) {
   if event.repeat { return }
   match @listener.press(event, @commands) else return {
     :pause => game.toggle_pause()
+    :mute => sound.toggle()
   }
 }
 
@@ -36,7 +42,7 @@ task open_link {
 
 view Page() {
   <div class="page light" on.keydown={press_key(event)} on.keyup={controls.release(event)}>
-    <header><h1>"Four Ways to Chase"</h1><ParkPicker/></header>
+    <Header/>
     <main>
       if game.phase == :escaped {
         <Study escape={game.run}/>
@@ -52,4 +58,19 @@ view Page() {
     <dialog.ConfirmDialog/>
     <toasts.ToastList/>
   </div>
+}
+
+view Header() {
+  <header>
+    <h1>"Four Ways to Chase"</h1>
+    <ParkPicker/>
+    <button
+      class="ghost icon"
+      aria-label="Mute"
+      aria-pressed={sound.is_muted}
+      on.click={sound.toggle()}
+    >
+      <Icon name={if sound.is_muted { icons.volume_x } else { icons.volume_2 }}/>
+    </button>
+  </header>
 }

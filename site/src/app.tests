@@ -127,3 +127,11 @@ test "choosing a park in the middle of a countdown or a chase stops it" {
   expect tab.is_visible("Run!") and drawn(tab, ".fox").position.x == 40_000
   expect tab.texts(css(".gates")) == ["Gates 0 of 8"]
 }
+
+test "the sound stays off once it's muted" {
+  tab = open_tab("/")
+  expect tab.attribute("Mute", "aria-pressed") == "false"
+  tab.press("m")
+  tab.reload()
+  expect tab.attribute("Mute", "aria-pressed") == "true"
+}

@@ -9,6 +9,7 @@ import ./rules/quiz { Quiz }
 import ./rules/rosettes { Cabinet, Rosette }
 import ./rules/run { Run }
 import ./rules/runners { Breed, Field, Habit, ticks_per_second }
+import ./sound
 
 // Time slows down while a chaser is this close, to give the player a chance to swerve.
 const danger = 105 * pixel
@@ -40,6 +41,7 @@ pub fn new_round(place: Park) {
 
 // This starts the chase, or resumes it.
 pub fn start() {
+  sound.wake()
   controls.let_go()
   @phase = :running
 }
@@ -103,6 +105,7 @@ task play {
 
   award_rosettes()
   @phase = if @run.chase.outcome == :escaped { :escaped } else { :lost }
+  sound.finish(@phase == :escaped)
 }
 
 fn wanted_rate(field: Field) -> F64 {
@@ -117,10 +120,17 @@ fn advance(seconds: F64) {
   @blend += seconds * F64(ticks_per_second)
   while @blend >= 1.0 and @run.chase.outcome is none {
     @blend -= 1.0
-    @run.step(controls.steering(@run.chase.field.fox.position))
+    tick()
   }
 
   if @run.chase.outcome is not none { @blend = 1.0 }
+}
+
+fn tick() {
+  (gates, switches) = (@run.chase.gates_passed, @run.switches.size)
+  @run.step(controls.steering(@run.chase.field.fox.position))
+  if @run.chase.gates_passed > gates { sound.chime(gates) }
+  for switch in @run.switches[switches..] { sound.bark(switch.breed) }
 }
 
 // A key that's let go in another window is never reported, and the player isn't looking anyway.
