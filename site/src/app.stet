@@ -8,19 +8,27 @@ import ./game
 import ./rules/share
 import ./sound
 import ./views/guide { HabitGuide }
+import ./views/help { Help }
 import ./views/pack { Pack }
 import ./views/parks { ParkPicker }
 import ./views/stage { Stage }
 import ./views/study { Study }
 
-type Shortcut = pause | mute
+type Shortcut = pause | mute | help
 
 live commands = [
   shortcuts.Command { id: Shortcut.pause, label: "Pause or carry on", keys: "p" },
   shortcuts.Command { id: Shortcut.mute, label: "Turn the sound off or on", keys: "m" },
+  shortcuts.Command { id: Shortcut.help, label: "Show this help", keys: "?" },
 ]
 
 var listener = shortcuts.Listener()
+var shows_help = false
+
+fn open_help() {
+  game.pause()
+  @shows_help = true
+}
 
 fn press_key(event: KeyEvent) {
   if game.phase == :running { controls.press(event) }
@@ -28,6 +36,7 @@ fn press_key(event: KeyEvent) {
   match @listener.press(event, @commands) else return {
     :pause => game.toggle_pause()
     :mute => sound.toggle()
+    :help => open_help()
   }
 }
 
@@ -55,6 +64,9 @@ view Page() {
         </aside>
       }
     </main>
+    if @shows_help {
+      <Help on.close={@shows_help = false}><shortcuts.Sheet commands={@commands}/></Help>
+    }
     <dialog.ConfirmDialog/>
     <toasts.ToastList/>
   </div>
@@ -71,6 +83,9 @@ view Header() {
       on.click={sound.toggle()}
     >
       <Icon name={if sound.is_muted { icons.volume_x } else { icons.volume_2 }}/>
+    </button>
+    <button class="ghost icon" aria-label="Help" on.click={open_help()}>
+      <Icon name={icons.circle_help}/>
     </button>
   </header>
 }

@@ -135,3 +135,11 @@ test "the sound stays off once it's muted" {
   tab.reload()
   expect tab.attribute("Mute", "aria-pressed") == "true"
 }
+
+test "the help pauses a chase, and leaves it paused" {
+  tab = running_tab()
+  tab.click("Help")
+  wait(10s)
+  tab.click("Got it")
+  expect tab.is_visible("Keep running") and tab.texts(css(".clock")) == ["Closes in 60 s"]
+}

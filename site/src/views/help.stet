@@ -1,0 +1,31 @@
+import widgets/dialog
+import ./guide { BrushDiagram, HabitGuide }
+
+// Its children are the list of keyboard shortcuts.
+pub view Help(children: view(), on.close) {
+  <dialog.Dialog class="help" aria-label="How to play" on.close={on.close()}>
+    <div class="stack">
+      <h2 tabindex="-1" autofocus>"How to play"</h2>
+      <p>
+        "You're the fox. Take the gates in order, from either side, and get out within a minute. "
+        "The fox runs toward your pointer or finger, or follows the arrow keys or W, A, S and D. "
+        "Hedges slow everyone down."
+      </p>
+      <h3>"Brush past a dog"</h3>
+      <BrushDiagram/>
+      <p>
+        "A dog with a red fan is chasing you, and will take the ball if you get under its nose. "
+        "Cross the fan sideways, and it goes after the closest dog instead. "
+        "But cross a white fan, and that dog is after you again. Dogs distract each other that way too."
+      </p>
+      <p>"Keep all four chasing each other for three seconds, and you've made a spiral."</p>
+      <h3>"Learn the habits"</h3>
+      <p>
+        "Each dog is secretly dealt one of these. When you escape, you'll be asked who had which."
+      </p>
+      <HabitGuide/>
+      children()
+      <button class="primary" on.click={on.close()}>"Got it"</button>
+    </div>
+  </dialog.Dialog>
+}
