@@ -143,3 +143,14 @@ test "the help pauses a chase, and leaves it paused" {
   tab.click("Got it")
   expect tab.is_visible("Keep running") and tab.texts(css(".clock")) == ["Closes in 60 s"]
 }
+
+test "a chase with the sound on plays through a gate and on to its end" {
+  set_time_limit(120s)
+  tab = running_tab()
+  tab.press("m")
+  tab.point_at(css("svg.lawn"), 680.0, 120.0)
+  wait(2s)
+  tab.press("right")
+  wait(12s)
+  expect tab.texts(css(".gates")) == ["Gates 1 of 5"] and tab.is_visible("Try again")
+}

@@ -5,10 +5,12 @@ import ./rules/park { Park }
 import ./rules/players
 import ./rules/runners { Body, Breed }
 
-// A tab in which the countdown has just ended.
+// A tab in which the countdown has just ended. It's muted, since sound needs Chromium, where a long
+// test is ten times slower.
 pub fn running_tab() -> BrowserTab {
   tab = open_tab("/")
   tab.set_frame_rate(20)
+  tab.click("Mute")
   tab.click("Run!")
   wait(1500ms)
   tab

@@ -8,10 +8,14 @@ pub live is_muted = @muting.value
 
 var audio: AudioContext? = none
 
-pub fn toggle() { @muting.set(not @is_muted) }
+pub fn toggle() {
+  @muting.set(not @is_muted)
+  wake()
+}
 
 // A browser allows sound only after a click or a key press, so a handler has to call this first.
 pub fn wake() {
+  if @is_muted { return }
   if @audio is none and window.supports("AudioContext") { @audio = AudioContext() }
 }
 
