@@ -21,7 +21,7 @@
 
 /* The drawing is a little smaller than that, to leave room for the tools under it. */
 .page:has(.study) { --bars: 184px; }
-.page:focus { outline: none; }
+.page:focus, h2:focus { outline: none; }
 .page > header { display: flex; align-items: center; gap: 6px; min-height: 60px; }
 h1, h2, h3, p { margin: 0; }
 h1, h2, h3 { font-family: var(--font-heading); }
@@ -36,6 +36,25 @@ main { display: grid; grid-template-columns: minmax(0, 1fr) 320px; gap: 20px; }
 .onward { width: 100%; min-height: 2.75rem; margin: 6px 0; font-size: 1rem; }
 
 .board { position: relative; overflow: hidden; border-radius: 16px; box-shadow: 0 3px 14px rgb(70 50 10 / 0.22); }
+
+@media (max-width: 1019px) {
+  .page { max-width: max(480px, (100dvh - 50px) * 1.5); padding: 0 10px 16px; }
+  .page > header { flex-wrap: wrap; gap: 0 4px; padding-top: 4px; }
+  .page > header > nav { order: 1; width: 100%; }
+  h1 { margin-right: auto; font-size: 1.4rem; }
+  main { grid-template-columns: minmax(0, 1fr); gap: 8px; }
+}
+
+/* On an upright phone the park is turned to fill the screen. controls.stet has the same query. */
+@media (max-width: 640px) and (orientation: portrait) {
+  .board { aspect-ratio: 2 / 3; }
+  .page .board > svg { position: absolute; inset: 50% auto auto 50%; width: 150%; max-width: none; translate: -50% -50%; rotate: 90deg; }
+  .board text { rotate: -90deg; }
+  .bar { flex-wrap: wrap; gap: 0 10px; height: auto; min-height: 40px; font-size: 0.8rem; }
+  .bar h2 { font-size: 1rem; }
+  .study .bar { padding: 6px 0; }
+  .study .bar h2 { width: 100%; }
+}
 
 @media (prefers-reduced-motion: reduce) {
   * { animation: none !important; }

@@ -154,3 +154,22 @@ test "a chase with the sound on plays through a gate and on to its end" {
   wait(12s)
   expect tab.texts(css(".gates")) == ["Gates 1 of 5"] and tab.is_visible("Try again")
 }
+
+test "on an upright phone the park is turned, and the fox still goes where it's told" {
+  set_time_limit(120s)
+  tab = running_tab()
+  tab.resize(390, 800)
+  expect not tab.overflows_horizontally(css("html"))
+
+  // The left of the screen is the south of the park.
+  tab.key_down("left")
+  wait(400ms)
+  tab.key_up("left")
+  expect drawn(tab, ".fox").heading == 90
+
+  // The board is 370 pixels wide, so this is the park's (865, 121).
+  tab.finger_down(css(".board"), 300.0, 500.0)
+  wait(1s)
+  fox = drawn(tab, ".fox")
+  expect (fox.heading - fox.position.heading_to(helpers.point_of(865.0, 121.0))).abs() <= 1
+}

@@ -2,6 +2,9 @@
 import ./rules/geometry { Heading, Point, at_pixel }
 import ./rules/park
 
+// On such a screen, style.css turns the park a quarter turn clockwise.
+const upright_screen = "(max-width: 640px) and (orientation: portrait)"
+
 type Arrow = up | down | left | right
 
 // These are physical keys, so that W, A, S and D are in the same place on every layout.
@@ -14,14 +17,16 @@ table arrow_of(code: Str) -> Arrow? {
 }
 
 var held_keys = Map<Text, Arrow>()
-pub var pointer: Point? = none
+var pointer: Point? = none
 
 pub fn steering(fox: Point) -> Heading? {
   if @held_keys.is_empty() { return @pointer.map(point => fox.heading_to(point)) }
   (x, y) = (held(:right) - held(:left), held(:down) - held(:up))
   if x == 0 and y == 0 { return none }
-  at_pixel(0, 0).heading_to(at_pixel(x, y))
+  at_pixel(0, 0).heading_to(if is_turned() { at_pixel(y, -x) } else { at_pixel(x, y) })
 }
+
+fn is_turned() -> Bool { Window.matches_media(upright_screen) }
 
 fn held(arrow: Arrow) -> Int {
   if @held_keys.any((_, other) => other == arrow) { 1 } else { 0 }
@@ -39,7 +44,8 @@ pub fn release(event: KeyEvent) { _ = @held_keys.swap_remove(event.code) }
 
 pub fn point(event: PointerEvent) {
   (across, down) = (event.x / event.width, event.y / event.height)
-  @pointer = at_pixel(share_of(park.width, across), share_of(park.height, down))
+  (x, y) = if is_turned() { (down, 1.0 - across) } else { (across, down) }
+  @pointer = at_pixel(share_of(park.width, x), share_of(park.height, y))
 }
 
 fn share_of(length: Size, fraction: F64) -> Int {

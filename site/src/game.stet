@@ -43,6 +43,7 @@ pub fn new_round(place: Park) {
 pub fn start() {
   sound.wake()
   controls.let_go()
+  Window.scroll_into_view("play")
   @phase = :running
 }
 

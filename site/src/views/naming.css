@@ -1,4 +1,3 @@
-h2:focus { outline: none; }
 h3 { margin-right: auto; color: var(--ink); font-size: 1.1rem; }
 
 .question { --portrait: 38px; margin-bottom: 6px; padding: 6px 8px 8px; border: 1px solid var(--rule); border-radius: 14px; background: var(--paper); }

@@ -10,7 +10,7 @@ pub view Naming(edit spotlight: Breed?) {
   live score = game.quiz.score(game.run.chase.field)
 
   <div class="bar">
-    <h2 id="verdict" tabindex="-1" autofocus>
+    <h2 id="verdict" tabindex="-1">
       if game.quiz.is_checked { "You named {@score} of 4" } else { "Name each dog's habit" }
     </h2>
   </div>
@@ -52,7 +52,10 @@ view Question(dog: Dog, edit spotlight: Breed?) {
         class="ghost small"
         aria-label="Trace {dog.breed.dog_name}"
         aria-pressed={@is_lit}
-        on.click={@spotlight = if @is_lit { none } else { dog.breed }}
+        on.click={
+          @spotlight = if @is_lit { none } else { dog.breed }
+          Window.scroll_into_view("study")
+        }
       >
         <Icon name={icons.search}/> "Trace"
       </button>

@@ -14,3 +14,7 @@ span { display: inline-flex; }
 .prizes .ribbon :global(svg) { width: 32px; height: 32px; }
 .prizes small { display: block; color: var(--muted-foreground); font-size: 0.76rem; }
 .ghost.onward { min-height: 0; margin: 0; }
+
+@media (max-width: 1019px) {
+  nav button { flex: 1; justify-content: end; min-width: 0; padding: 3px 2px; font-size: 0.7rem; line-height: 1.1; white-space: normal; }
+}

@@ -7,4 +7,4 @@
 .nose { stroke-width: 7; opacity: 0.35; }
 
 .replay { flex: none; width: 6rem; }
-input { flex: 1; width: auto; min-width: 6rem; }
+input { flex: 1; width: auto; min-width: 11rem; }

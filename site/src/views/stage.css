@@ -50,3 +50,9 @@
 .spiral.earned { background: #ffd23e; animation: appear 0.3s ease-out; }
 
 @keyframes appear { from { opacity: 0; scale: 0.85; } }
+
+/* A phone on its side has no room in the park for the diagram. */
+@media (max-height: 480px) {
+  .notice { padding: 12px; }
+  .notice :global(svg) { display: none; }
+}

@@ -10,7 +10,7 @@ import ../rules/run { spiral_goal }
 import ../rules/runners { ticks_per_second }
 
 pub view Stage() {
-  <section class="play">
+  <section id="play">
     <Scoreboard/>
     <div class="stage" class.moving={game.phase == :running and game.countdown == 0}>
       <div

@@ -14,9 +14,9 @@ pub view Study(escape: Run) {
   var tick: Size = escape.chase.ticks
   live is_replaying = @tick < escape.chase.ticks
 
-  <section class="study">
+  <section id="study" class="study">
     <div class="bar">
-      <h2>"Escaped from {escape.chase.park.title}"</h2>
+      <h2 tabindex="-1" autofocus>"Escaped from {escape.chase.park.title}"</h2>
       <p class="figure">"Time " <b>{words.seconds(escape.chase.ticks)}</b></p>
       <p class="figure">"Brushes " <b>{escape.brushes()}</b></p>
       <p class="figure">"Longest spiral " <b>{words.seconds(escape.longest_spiral)}</b></p>
