@@ -17,9 +17,12 @@ pub fn crosses_in_front(runner: Body, dog: Body) -> Bool {
     dog.position.is_within(64 * pixel, runner.position) and offset.ahead > 0
   }
 
-  claim if result { 55 <= angle_between(dog.heading, runner.heading) <= 125 }
+  claim if result {
+    runner.travel is some(way) and 55 <= angle_between(dog.heading, way) <= 125
+  }
 
-  is_across = (angle_between(dog.heading, runner.heading) - 90).abs() <= 90 - shallowest_crossing
+  travel = runner.travel else return false
+  is_across = (angle_between(dog.heading, travel) - 90).abs() <= 90 - shallowest_crossing
   is_across and is_under_nose(runner, dog)
 }
 

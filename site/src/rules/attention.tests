@@ -28,6 +28,11 @@ test "a dog that crosses in front of another becomes its target, and stays so if
   expect new_target(after_switch(field, :dog(:poodle), 30), field) is none
 }
 
+test "a dog that only stands sideways in front of another isn't crossing it" {
+  standing = Body { ..body_at(340, 300, 270), travel: none }
+  expect greyhound_target(field_with(body_at(700, 300, 0), poodle: standing)) is none
+}
+
 test "the fox wins a dog back by crossing it again, once the double take is over" {
   field = field_with(body_at(350, 300, 90))
   expect new_target(after_switch(field, :dog(:corgi), 29), field) is none

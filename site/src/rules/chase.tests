@@ -1,4 +1,5 @@
 import ./players
+import ./run { Run }
 
 fn played(place: Park, deal: Deal, steer: fn(Chase) -> Heading) -> Chase {
   var chase = Chase(place, deal)
@@ -68,49 +69,52 @@ test "the park closes after a minute, but an escape on the last tick counts" {
     == :escaped
 }
 
-// This measures in floats, and shares no geometry with the code or its claims.
 test "the dogs keep the rules however the fox is steered" (
   place: Park,
   deal: Deal,
   moves: List<Heading>,
 ) {
-  var chase = Chase(place, deal)
+  var run = Run(place, deal)
   for heading in moves {
-    for _ in 0..20 {
-      before = copy chase.field
-      chase.step(heading)
-      for dog in chase.field.dogs { expect_fair_step(before, dog) }
+    for _ in 0..20 { run.step(heading) }
+  }
+
+  expect_fair(run)
+}
+
+test "the dogs keep the rules through whole rounds of brushes" {
+  set_time_limit(120s)
+  expect_fair(players.finished(each(Park.all), each(0..24)))
+}
+
+// This measures the recorded positions in floats, and shares no geometry with the code or its
+// claims.
+fn expect_fair(run: Run) {
+  for tick in 1..run.frames.size {
+    (earlier, before) = (run.frames[max(tick - 2, 0)].field, run.frames[tick - 1].field)
+    for dog in run.frames[tick].field.dogs {
+      was = before.dog(dog.breed)
+      (speed, turn) = [(530.0, 3), (490.0, 4), (460.0, 5), (430.0, 6)][Int(dog.breed)]
+      expect measure(was.body, dog.body, 0).0 <= speed
+      expect cosine(dog.body.heading - was.body.heading) >= cosine(turn) - 1e-9
+      expect park.is_inside_fence(dog.body.position)
+      if dog.target != was.target { expect is_seen_crossed(was.body, earlier, before) }
     }
   }
 }
 
-test "the dogs keep the rules through whole rounds of brushes" {
-  var chase = Chase(:moon, each(0..24))
-  while chase.outcome is none {
-    before = copy chase.field
-    chase.step(players.swerving(chase))
-    for dog in chase.field.dogs { expect_fair_step(before, dog) }
-  }
-}
-
-fn expect_fair_step(before: Field, dog: Dog) {
-  was = before.dog(dog.breed)
-  (speed, turn) = [(530.0, 3), (490.0, 4), (460.0, 5), (430.0, 6)][Int(dog.breed)]
-  expect seen_from(was.body, dog.body).0 <= speed
-  expect cosine(dog.body.heading - was.body.heading) >= cosine(turn) - 1e-9
-  expect park.is_inside_fence(dog.body.position)
-  if dog.target == was.target { return }
-  expect runners.all.any(runner => {
-    (distance, ahead) = seen_from(was.body, before.body(runner))
-    is_across = cosine(before.body(runner).heading - was.body.heading).abs() < 0.58
-    0.0 < distance <= 6400.0 and ahead > 0.7 * distance and is_across
+fn is_seen_crossed(dog: Body, earlier: Field, now: Field) -> Bool {
+  runners.all.any(runner => {
+    (distance, ahead) = measure(dog, now.body(runner), dog.heading)
+    (stride, along) = measure(earlier.body(runner), now.body(runner), dog.heading)
+    distance <= 6400.0 and ahead > 0.7 * distance and along.abs() < stride * cosine(54)
   })
 }
 
-// How far away another runner is, and how far ahead.
-fn seen_from(body: Body, other: Body) -> (F64, F64) {
-  (x, y) = (F64(other.position.x - body.position.x), F64(other.position.y - body.position.y))
-  (x.hypot(y), x * cosine(body.heading) + y * cosine(body.heading - 90))
+// How far it is from one body to another, and how much of that is along a heading.
+fn measure(from: Body, to: Body, heading: Int) -> (F64, F64) {
+  (x, y) = (F64(to.position.x - from.position.x), F64(to.position.y - from.position.y))
+  (x.hypot(y), x * cosine(heading) + y * cosine(heading - 90))
 }
 
 fn cosine(degrees: Int) -> F64 { F64(degrees).to_radians().cos() }

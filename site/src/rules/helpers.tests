@@ -2,7 +2,7 @@ import ./geometry { Heading, at_pixel }
 import ./runners { Body, Dog, Field, Habit }
 
 pub fn body_at(x: Int, y: Int, heading: Heading) -> Body {
-  Body { position: at_pixel(x, y), heading }
+  Body { position: at_pixel(x, y), heading, travel: heading }
 }
 
 // The greyhound is at (300, 300), facing east, and the other dogs are far off unless they're

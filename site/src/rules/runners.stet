@@ -24,7 +24,15 @@ pub const all: List<Runner> = [
   :fox, :dog(:greyhound), :dog(:dalmatian), :dog(:poodle), :dog(:corgi),
 ]
 
-pub data Body { position: Point, heading: Heading }
+// `heading` is the way that it faces, and `travel` is the way that it has just moved, if it has.
+pub data Body { position: Point, heading: Heading, travel: Heading? = none }
+
+fn Body.stepped_to(self, position: Point, heading: Heading) -> Body {
+  claim (result.travel is none) == (result.position == @position)
+
+  travel = if position == @position { none } else { some(@position.heading_to(position)) }
+  Body { position, heading, travel }
+}
 
 pub type Dog {
   pub readonly breed: Breed,
@@ -69,13 +77,13 @@ fn Dog.stride(self, aim: Point, pace: Pace) -> Body {
   ahead = @body.position.moved(heading, @breed.top_speed * pace / 100)
 
   // At the fence, it stands until it has turned far enough to go on.
-  Body { position: if park.is_inside_fence(ahead) { ahead } else { @body.position }, heading }
+  @body.stepped_to(if park.is_inside_fence(ahead) { ahead } else { @body.position }, heading)
 }
 
-// The fox never stops. It runs straight on unless it's steered, and slides along the fence.
+// The fox runs straight on unless it's steered, and slides along the fence.
 pub fn fox_stride(fox: Body, steering: Heading?, pace: Pace) -> Body {
   heading = turn_toward(fox.heading, steering else fox.heading, fox_turn_limit)
-  Body { position: park.inside_fence(fox.position.moved(heading, fox_speed * pace / 100)), heading }
+  fox.stepped_to(park.inside_fence(fox.position.moved(heading, fox_speed * pace / 100)), heading)
 }
 
 // Where everyone is at one moment. There's one dog of each breed, in the breeds' order.

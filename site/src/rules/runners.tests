@@ -18,8 +18,9 @@ test "each breed turns as far as its own limit" {
 
 test "a dog at the fence turns on the spot, and the fox slides along it" {
   dog = Dog(:corgi, :straight, body_at(940, 300, 0))
-  expect dog.stride(at_pixel(500, 400), 100) == body_at(940, 300, 6)
+  expect dog.stride(at_pixel(500, 400), 100) == Body { position: at_pixel(940, 300), heading: 6 }
   expect fox_stride(body_at(940, 300, 45), none, 100).position == Point { x: 94_000, y: 30_296 }
+  expect fox_stride(body_at(940, 300, 45), none, 100).travel == 90
 }
 
 test "the closest runner to a dog is never that dog" {

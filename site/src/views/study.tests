@@ -2,7 +2,7 @@ import test_tabs { BrowserTab, css, open_tab, wait }
 import ../helpers { drawn, numbers, play, points, running_tab }
 import ../rules/players { finished }
 import ../rules/run { Run }
-import ../rules/runners { Breed }
+import ../rules/runners { Body, Breed }
 import ../rules/share
 import ../words
 
@@ -83,8 +83,11 @@ test "the slider shows where everyone was, and which gate was next" {
   tab = sample_tab()
   tab.type("Moment", "140")
   field = sample().frames[140].field
-  expect drawn(tab, ".fox") == field.fox
-  for dog in field.dogs { expect drawn(tab, ".{dog.breed.name} .dog") == dog.body }
+  expect drawn(tab, ".fox") == Body { ..field.fox, travel: none }
+  for dog in field.dogs {
+    expect drawn(tab, ".{dog.breed.name} .dog") == Body { ..dog.body, travel: none }
+  }
+
   expect numbers(tab, ".exit", "transform") == [790.0, 420.0]
 
   // Domino has just been turned onto Dash.
@@ -134,9 +137,20 @@ fn deduce_habits(tab: BrowserTab) -> List<Text> {
 }
 
 test "a whole round: escape by the keys, read the habits off the drawing, and win rosettes" {
-  set_time_limit(180s)
+  set_time_limit(300s)
   tab = running_tab()
-  play(tab, :green, 900)
+
+  // The automatic player can be fairly caught, and then it tries again a little differently.
+  nerves: List<u8> = [90, 75, 65]
+  for nerve in nerves {
+    if tab.is_visible("Try again") {
+      tab.click("Try again")
+      wait(1500ms)
+    }
+
+    play(tab, :green, 900, nerve: nerve)
+  }
+
   expect tab.is_visible("Escaped from Puppy Green")
   route = points(tab, ".fox-curve")
   expect route[0] == helpers.point_of(400.0, 320.0)
