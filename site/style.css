@@ -11,7 +11,7 @@
 }
 
 /* Each breed has a coat, and an ink for its collar, its card and its curve. */
-.greyhound { --ink: #2468c0; --coat: #97a3b4; --trim: #66748a; }
+.greyhound { --ink: #2468c0; --coat: #7487a5; --trim: #4a5973; }
 .dalmatian { --ink: #33303c; --coat: #ffffff; --trim: #e9e6e4; }
 .poodle { --ink: #c9347f; --coat: #fbd3e2; --trim: #e9a2bf; }
 .corgi { --ink: #a36f00; --coat: #ecb653; --trim: #c98a2e; }

@@ -1,6 +1,7 @@
 import test_tabs { BrowserTab, becomes_true, css, open_tab, wait }
 import ./helpers { drawn, points, running_tab, steer }
 import ./rules/players { across }
+import ./rules/share
 
 with test_tabs
 
@@ -101,6 +102,7 @@ test "a brush is called out, and the dog's card and tether show whom it's chasin
   brush_greyhound(tab)
   expect tab.texts(css(".greyhound .chasing")) == ["Chasing Biscuit"]
   expect tab.texts(css(".callout")) == ["Brush!"]
+  expect tab.count(css(".double-take")) == 1 and tab.count(css(".greyhound .double-take")) == 1
   ends = [".dog.greyhound", ".dog.corgi"].map(dog => drawn(tab, dog).position)
   expect points(tab, ".greyhound .tether") == ends
 }
@@ -172,4 +174,10 @@ test "on an upright phone the park is turned, and the fox still goes where it's 
   wait(1s)
   fox = drawn(tab, ".fox")
   expect (fox.heading - fox.position.heading_to(helpers.point_of(865.0, 121.0))).abs() <= 1
+}
+
+test "clicking about at random never breaks the page" {
+  set_time_limit(180s)
+  escape = share.encode(players.finished(:green, 3))
+  open_tab(each("/", "/?escape={escape}")).run_random_steps(40)
 }

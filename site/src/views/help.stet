@@ -5,7 +5,10 @@ import ./guide { BrushDiagram, HabitGuide }
 pub view Help(children: view(), on.close) {
   <dialog.Dialog class="help" aria-label="How to play" on.close={on.close()}>
     <div class="stack">
-      <h2 tabindex="-1" autofocus>"How to play"</h2>
+      <div class="row">
+        <h2>"How to play"</h2>
+        <button class="primary small end" on.click={on.close()}>"Got it"</button>
+      </div>
       <p>
         "You're the fox. Take the gates in order, from either side, and get out within a minute. "
         "The fox runs toward your pointer or finger, or follows the arrow keys or W, A, S and D. "
@@ -16,7 +19,8 @@ pub view Help(children: view(), on.close) {
       <p>
         "A dog with a red fan is chasing you, and will take the ball if you get under its nose. "
         "Cross the fan sideways, and it goes after the closest dog instead. "
-        "But cross a white fan, and that dog is after you again. Dogs distract each other that way too."
+        "But cross a white fan, and that dog is after you again. Dogs distract each other that way too. "
+        "After each switch, a dog's fan goes for a moment while it does a double take."
       </p>
       <p>"Keep all four chasing each other for three seconds, and you've made a spiral."</p>
       <h3>"Learn the habits"</h3>
@@ -25,7 +29,6 @@ pub view Help(children: view(), on.close) {
       </p>
       <HabitGuide/>
       children()
-      <button class="primary" on.click={on.close()}>"Got it"</button>
     </div>
   </dialog.Dialog>
 }

@@ -19,7 +19,8 @@
 
 .compass path { fill: #ffd23e; stroke: #6b5738; stroke-linejoin: round; }
 .compass circle { fill: rgb(255 255 255 / 0.35); stroke: white; stroke-width: 2; }
-.fan { fill: rgb(255 255 255 / 0.22); stroke: rgb(255 255 255 / 0.8); stroke-dasharray: 3 4; transition: fill 0.2s; }
+.fan { fill: rgb(255 255 255 / 0.45); stroke: rgb(50 60 70 / 0.45); stroke-dasharray: 3 4; transition: fill 0.2s, scale 0.12s; }
+.fan.double-take { scale: 0; }
 .after-fox .fan { fill: rgb(255 90 110 / 0.45); stroke: rgb(200 35 30 / 0.75); stroke-dasharray: none; }
 
 @keyframes beckon { from { scale: 0.8; } }

@@ -67,7 +67,7 @@ view Chaser(dog: Dog, body: Body) {
     class.after-fox={dog.target == :fox}
     transform={picture.placement(body)}
   >
-    <path class="fan" d={picture.fan()}/>
+    <path class="fan" class.double-take={dog.double_take > 0} d={picture.fan()}/>
     <animals.Dog breed={dog.breed}/>
   </g>
 }

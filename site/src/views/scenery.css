@@ -4,7 +4,7 @@
 .park-blossom { --lawn: #c8e5ac; --verge: #9cc88b; --leaves: #55996a; --tree: #f0a9c0; --odd-tree: #f8cfda; --flower: #fde4ee; --gravel: #f3e5cf; }
 .park-common { --lawn: #d6d48e; --verge: #b3ab62; --leaves: #b5602c; --tree: #d88a2e; --odd-tree: #b8492b; --flower: #e9a23b; --gravel: #efdfb9; }
 .park-frost { --lawn: #dce9f1; --verge: #bdd2e0; --leaves: #457a72; --tree: #f6fafd; --odd-tree: #5d8d87; --flower: #ffffff; --gravel: #c3d3e0; }
-.park-moon { --lawn: #6f93a8; --verge: #35506b; --leaves: #25475c; --tree: #1f3852; --odd-tree: #2c4a68; --flower: #fff3a6; --gravel: #a9b7c6; }
+.park-moon { --lawn: #93acc9; --verge: #35506b; --leaves: #25475c; --tree: #1f3852; --odd-tree: #2c4a68; --flower: #fff3a6; --gravel: #c3cbe0; }
 
 .verge { fill: var(--verge); }
 .lawn { fill: var(--lawn); }
