@@ -2,6 +2,7 @@ import test_tabs { BrowserTab, becomes_true, css, open_tab, wait }
 import ./helpers { drawn, points, running_tab, steer }
 import ./rules/players { across }
 import ./rules/share
+import ./rules/park
 
 with test_tabs
 
@@ -180,4 +181,46 @@ test "clicking about at random never breaks the page" {
   set_time_limit(180s)
   escape = share.encode(players.finished(:green, 3))
   open_tab(each("/", "/?escape={escape}")).run_random_steps(40)
+}
+
+test "time slows down while a chaser is close" {
+  tab = running_tab()
+  tab.key_down("left")
+  wait(500ms)
+  tab.key_up("left")
+  for _ in 0..100 {
+    (fox, dog) = (drawn(tab, ".fox").position, drawn(tab, ".dog.greyhound").position)
+    if fox.is_within(7000, dog) { break }
+    steer(tab, fox.heading_to(dog))
+  }
+
+  // The fox is in a hedge by now, so this times the dog, which would usually cover 14.4 pixels.
+  before = drawn(tab, ".dog.greyhound").position
+  wait(100ms)
+  expect 780 < drawn(tab, ".dog.greyhound").position.distance(before) < 900
+}
+
+// A tab in which the last dog has just left the fox.
+fn spiraling_tab(place: park.Park) -> BrowserTab {
+  tab = running_tab()
+  tab.click("{place.title}, 0 rosettes")
+  tab.click("Run!")
+  wait(1500ms)
+  for _ in 0..300 {
+    if tab.count(css(".dog.after-fox")) == 0 { break }
+    expect tab.count(css(".spiral")) == 0
+    helpers.play(tab, place, 1)
+  }
+
+  tab
+}
+
+test "a spiral is announced once nobody has chased the fox for three seconds" {
+  set_time_limit(180s)
+  tab = spiraling_tab(:green)
+  wait(2700ms)
+  expect tab.texts(css(".spiral")) == ["Nobody is chasing you…"]
+  wait(400ms)
+  expect tab.texts(css(".spiral")) == ["A spiral! They're all chasing each other."]
+  expect tab.count(css(".tether")) == 4
 }

@@ -6,7 +6,7 @@ import ./run { Run }
 
 pub table Rosette | title: Str | how: Str {
   escape          | "Escape"   | "Get out with the ball"
-  spiral          | "Spiral"   | "Escape after all four have chased each other for 3 s"
+  spiral          | "Spiral"   | "Keep all four chasing each other for 3 s"
   insight         | "Insight"  | "Name all four habits"
 }
 
