@@ -21,16 +21,7 @@ pub view Lawn(run: Run, blend: F64) {
     }
     <g class="fox-trail"><Trail run={run} runner={:fox}/></g>
     for dog in run.chase.field.dogs key dog.breed {
-      <g class="{dog.breed.name}">
-        <Trail run={run} runner={:dog(dog.breed)}/>
-        if dog.target != :fox {
-          ends = [
-            shown(run, :dog(dog.breed), blend).position,
-            shown(run, dog.target, blend).position,
-          ]
-          <path class="tether" d={picture.line_through(ends)}/>
-        }
-      </g>
+      <GroundMarks run={run} dog={dog} blend={blend}/>
     }
     for dog in run.chase.field.dogs key dog.breed {
       <Chaser dog={dog} body={shown(run, :dog(dog.breed), blend)}/>
@@ -61,13 +52,30 @@ view GateSign(gate: Gate, label: Str, is_passed: Bool, is_next: Bool) {
   </g>
 }
 
+// These are all drawn before any dog is, so that one dog's fan doesn't cover another dog.
+view GroundMarks(run: Run, dog: Dog, blend: F64) {
+  live body = shown(run, :dog(dog.breed), blend)
+
+  <g class="{dog.breed.name}" class.after-fox={dog.target == :fox}>
+    <Trail run={run} runner={:dog(dog.breed)}/>
+    if dog.target != :fox {
+      <path
+        class="tether"
+        d={picture.line_through([@body.position, shown(run, dog.target, blend).position])}
+      />
+    }
+    <g transform={picture.placement(@body)}>
+      <path class="fan" class.double-take={dog.double_take > 0} d={picture.fan()}/>
+    </g>
+  </g>
+}
+
 view Chaser(dog: Dog, body: Body) {
   <g
     class="dog {dog.breed.name}"
     class.after-fox={dog.target == :fox}
     transform={picture.placement(body)}
   >
-    <path class="fan" class.double-take={dog.double_take > 0} d={picture.fan()}/>
     <animals.Dog breed={dog.breed}/>
   </g>
 }
