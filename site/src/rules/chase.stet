@@ -52,6 +52,14 @@ pub fn Chase.step(edit self, steering: Heading?) {
   // It never exceeds its own speed or turning limit.
   claim every i, was in old @field.dogs { was.breed.can_step(was.body, @field.dogs[i].body) }
 
+  // A good brush always turns a chaser away from the fox.
+  claim every i, was in old @field.dogs {
+    is_brushed = was.target == :fox and attention.crosses_in_front(old @field.fox, was.body)
+    if old @outcome is none and was.double_take == 0 and is_brushed {
+      @field.dogs[i].target != :fox
+    }
+  }
+
   // The ball is never lost to a dog that's far off, or that's shown to be chasing someone else.
   claim if old @outcome is none and @outcome is some(:caught(breed)) {
     any dog in @field.dogs {
