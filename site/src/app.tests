@@ -1,6 +1,7 @@
 import test_tabs { BrowserTab, becomes_true, css, open_tab, wait }
 import ./helpers { drawn, points, running_tab, steer }
 import ./rules/players { across }
+import ./rules/runners { Body, Breed }
 import ./rules/share
 import ./rules/park
 
@@ -73,17 +74,18 @@ test "leaving the tab pauses the chase" {
 }
 
 test "a fox that runs into a dog's jaws loses the ball, and trying again brings the same chase" {
+  set_time_limit(120s)
   tab = running_tab()
-  var endings = List<Text>()
-  for _ in 0..2 {
+  var endings = List<List<Body>>()
+  for _ in 0..3 {
     expect becomes_true(30s, () => tab.is_visible("Try again"))
     expect tab.has_text(css(".notice h2"), "got the ball back")
-    endings.push(tab.attribute(css(".dog.greyhound"), "transform") else "")
+    endings.push(Breed.all.map(breed => drawn(tab, ".dog.{breed.name}")))
     tab.click("Try again")
     expect tab.texts(css(".clock")) == ["Closes in 60 s"]
   }
 
-  expect endings[0] == endings[1]
+  expect endings[0] == endings[1] == endings[2]
 }
 
 // The greyhound comes from the top left, and the fox swerves across it.
@@ -223,4 +225,10 @@ test "a spiral is announced once nobody has chased the fox for three seconds" {
   wait(400ms)
   expect tab.texts(css(".spiral")) == ["A spiral! They're all chasing each other."]
   expect tab.count(css(".tether")) == 4
+}
+
+test "a fan is drawn just as large as the rules have it" {
+  // It reaches 64 pixels, to 45 degrees on each side.
+  expect open_tab("/").attribute(css(".corgi .fan"), "d")
+    == "M 0 0 L 45.3 -45.3 A 64 64 0 0 1 45.3 45.3 Z"
 }

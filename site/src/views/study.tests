@@ -90,6 +90,11 @@ test "the slider shows where everyone was, and which gate was next" {
 
   expect numbers(tab, ".exit", "transform") == [790.0, 420.0]
 
+  for dog in field.dogs {
+    nose = points(tab, ".{dog.breed.name} .nose")
+    expect nose[0] == dog.body.position and nose[0].heading_to(nose[1]) == dog.body.heading
+  }
+
   // Domino has just been turned onto Dash.
   expect points(tab, ".dalmatian .to-target")[1] == field.dog(:greyhound).body.position
 }
@@ -136,11 +141,8 @@ fn deduce_habits(tab: BrowserTab) -> List<Text> {
   matching[0].chase.field.dogs.map(dog => "{words.habit_name(dog.habit)}")
 }
 
-test "a whole round: escape by the keys, read the habits off the drawing, and win rosettes" {
-  set_time_limit(300s)
-  tab = running_tab()
-
-  // The automatic player can be fairly caught, and then it tries again a little differently.
+// The automatic player can be fairly caught, and then it tries again a little differently.
+fn escape_puppy_green(tab: BrowserTab) {
   nerves: List<u8> = [90, 75, 65]
   for nerve in nerves {
     if tab.is_visible("Try again") {
@@ -150,7 +152,12 @@ test "a whole round: escape by the keys, read the habits off the drawing, and wi
 
     play(tab, :green, 900, nerve: nerve)
   }
+}
 
+test "a whole round: escape by the keys, read the habits off the drawing, and win rosettes" {
+  set_time_limit(300s)
+  tab = running_tab()
+  escape_puppy_green(tab)
   expect tab.is_visible("Escaped from Puppy Green")
   route = points(tab, ".fox-curve")
   expect route[0] == helpers.point_of(400.0, 320.0)
@@ -208,4 +215,26 @@ test "the saved drawing is an SVG file with the same curves" {
   expect file.name == "Escape from Conker Common.svg"
   expect file.text().starts_with(`<svg xmlns="http://www.w3.org/2000/svg"`)
   expect file.text().contains(tab.attribute(css(".poodle .curve"), "d") else "no curve")
+}
+
+test "a round that follows a link starts with no guesses, and can win rosettes" {
+  set_time_limit(300s)
+  tab = sample_tab()
+  tab.set_frame_rate(20)
+  tab.click("Mute")
+  name_habits(tab, ["Copies", "Runs straight", "Aims ahead", "Cuts off"])
+  tab.click("Check my answers")
+  tab.click("Puppy Green, 0 rosettes")
+  tab.click("Run!")
+  wait(1500ms)
+  escape_puppy_green(tab)
+  expect tab.count(css(".choices [aria-pressed=false]")) == 16
+  expect tab.count(css("nav .ribbon-escape.won")) == 1
+}
+
+test "a ring is drawn where its dog switched" {
+  // Domino's first switch is at tick 134. The circle before its ring is the dot where it started.
+  [x, y] = numbers(sample_tab(), ".dalmatian .switch:nth-of-type(2)", "transform")
+    else panic("that isn't a point")
+  expect helpers.point_of(x, y) == sample().frames[133].field.dog(:dalmatian).body.position
 }
