@@ -22,8 +22,21 @@ pub type Chase {
   pub readonly ticks: Size = 0,
   pub readonly outcome: Outcome? = none,
 }
+  // Nobody is ever outside the fence.
+  claim park.is_inside_fence(@field.fox.position)
+  claim every dog in @field.dogs { park.is_inside_fence(dog.body.position) }
+  claim every gate in @course.gates { park.is_inside_fence(gate.center) }
+  // It's an escape exactly when every gate has been passed.
+  claim @gates_passed <= @course.gates.size
+  claim (@outcome == :escaped) == (@gates_passed == @course.gates.size)
+  // The park closes after a minute, and no sooner.
+  claim @ticks < 60 * runners.ticks_per_second or @outcome is not none
+  claim if @outcome == :locked_in { @ticks == 60 * runners.ticks_per_second }
 
 pub fn Chase.new(place: Park, deal: Deal) -> Chase {
+  claim result.park == place and result.course == place.course()
+  claim result.gates_passed == 0 and result.ticks == 0 and result.outcome is none
+
   hand = habits.dealt(deal)
   dogs = Breed.all.map(breed => {
     position = corners[Int(breed)]
@@ -39,6 +52,8 @@ pub fn Chase.exit(self) -> Gate { @course.gates[min(@gates_passed, @course.gates
 
 // Everyone moves at once, so each dog decides from where the others were before this tick.
 pub fn Chase.step(edit self, steering: Heading?) {
+  claim never panics
+
   // Each dog keeps its habit.
   claim every i, was in old @field.dogs {
     @field.dogs[i].breed == was.breed and @field.dogs[i].habit == was.habit
@@ -69,6 +84,17 @@ pub fn Chase.step(edit self, steering: Heading?) {
     }
   }
 
+  // A gate counts when the fox goes through it, and only if it's the next one.
+  claim if old @outcome is none {
+    next_gate = (old @course).gates[old @gates_passed]
+    went_through = next_gate.is_passed(old @field.fox.position, @field.fox.position)
+    @gates_passed == old @gates_passed + if went_through { 1 } else { 0 }
+  }
+
+  // The clock moves on by one tick, and the park stays as it is.
+  claim if old @outcome is none { @ticks == old @ticks + 1 }
+  claim @park == old @park and identical(@course, old @course)
+
   // An escape is never taken back.
   claim if old @outcome is not none { identical(self, old self) }
 
@@ -78,10 +104,14 @@ pub fn Chase.step(edit self, steering: Heading?) {
   @field = Field(fox, @field.dogs.map(dog => @next_dog(dog)))
   if is_through { @gates_passed += 1 }
   @ticks += 1
-  @outcome = @ending()
+  @outcome = ending(@field, @course.gates.size - @gates_passed, @ticks)
 }
 
 fn Chase.next_dog(self, dog: Dog) -> Dog {
+  proved require park.is_inside_fence(dog.body.position)
+  claim never panics
+  claim park.is_inside_fence(result.body.position)
+
   var next = dog
   if attention.new_target(dog, @field) is some(target) { next.switch_to(target) }
   aim = habits.aim(next, @field, @exit().center)
@@ -98,11 +128,11 @@ fn Chase.pace_at(self, position: Point, in_the_open: Pace) -> Pace {
   if @course.is_in_hedge(position) { hedge_pace } else { in_the_open }
 }
 
-fn Chase.ending(self) -> Outcome? {
-  if @gates_passed == @course.gates.size { return :escaped }
-  for dog in @field.dogs {
-    if attention.takes_ball(dog, @field.fox) { return :caught(dog.breed) }
+fn ending(field: Field, gates_left: Int, ticks: Int) -> Outcome? {
+  if gates_left == 0 { return :escaped }
+  for dog in field.dogs {
+    if attention.takes_ball(dog, field.fox) { return :caught(dog.breed) }
   }
 
-  if @ticks >= closing_time { :locked_in } else { none }
+  if ticks >= closing_time { :locked_in } else { none }
 }

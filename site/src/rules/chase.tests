@@ -118,3 +118,24 @@ fn measure(from: Body, to: Body, heading: Int) -> (F64, F64) {
 }
 
 fn cosine(degrees: Int) -> F64 { F64(degrees).to_radians().cos() }
+
+test "an escape goes through every gate in turn, and counts each one as it does" {
+  set_time_limit(120s)
+  run = players.finished(each(Park.all), 3 * each(0..8))
+  (gates, route) = (run.chase.course.gates, run.frames.map(frame => frame.field.fox))
+  var passed = 0
+  for tick in 1..route.size {
+    if is_seen_through(gates[passed], route[tick - 1], route[tick]) { passed += 1 }
+    expect run.frames[tick].exit == gates[min(passed, gates.size - 1)].center
+  }
+
+  expect run.chase.gates_passed == passed
+  expect (run.chase.outcome == :escaped) == (passed == gates.size)
+}
+
+// The rules round toward the gate's line, so its far side begins one unit short of it.
+fn is_seen_through(gate: Gate, from: Body, to: Body) -> Bool {
+  middle = Body { position: gate.center, heading: gate.heading }
+  is_beyond = [from, to].map(fox => measure(middle, fox, gate.heading).1 > -1.0)
+  is_beyond[0] != is_beyond[1] and measure(middle, to, gate.heading + 90).1.abs() < 3801.0
+}

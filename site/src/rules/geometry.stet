@@ -50,6 +50,7 @@ fn direction_of(degrees: Int) -> Direction {
 
 pub fn Point.moved(self, heading: Heading, length: Length) -> Point {
   claim @is_within(length, result)
+  claim (result.x - @x).abs() <= length and (result.y - @y).abs() <= length
 
   direction = directions[heading]
   Point { x: @x + scaled(direction.x, length), y: @y + scaled(direction.y, length) }

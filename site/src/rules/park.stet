@@ -30,6 +30,12 @@ pub fn inside_fence(point: Point, clearance: u8 = 0) -> Point {
 pub data Gate { center: Point, heading: Heading, bushes_each_side: u8 = 2 }
 
 pub fn Gate.is_passed(self, from: Point, to: Point) -> Bool {
+  // It takes a stride from one side to the other, which ends between the posts.
+  spec start = @center.offset_to(from, @heading)
+  spec end = @center.offset_to(to, @heading)
+  spec changes_side = start.ahead < 0 <= end.ahead or end.ahead < 0 <= start.ahead
+  claim result == (changes_side and -38 * pixel <= end.right <= 38 * pixel)
+
   before = @center.offset_to(from, @heading)
   after = @center.offset_to(to, @heading)
   (before.ahead < 0) != (after.ahead < 0) and after.right.abs() <= gate_half_width
