@@ -1,5 +1,5 @@
 // What a dog does about the runners under its nose: it switches targets, or takes the ball.
-import ./geometry { angle_between, pixel }
+import ./geometry { Length, angle_between, pixel }
 import ./runners
 import ./runners { Body, Dog, Field, Runner }
 
@@ -12,14 +12,8 @@ const bite = 24 * pixel
 const shallowest_crossing = 55
 
 pub fn crosses_in_front(runner: Body, dog: Body) -> Bool {
-  spec offset = dog.position.offset_to(runner.position, dog.heading)
-  claim if result {
-    dog.position.is_within(64 * pixel, runner.position) and offset.ahead > 0
-  }
-
-  claim if result {
-    runner.travel is some(way) and 55 <= angle_between(dog.heading, way) <= 125
-  }
+  spec moves_across = runner.travel is some(way) and 55 <= angle_between(dog.heading, way) <= 125
+  claim result == (moves_across and is_in_fan(runner, dog, 64 * pixel))
 
   travel = runner.travel else return false
   is_across = (angle_between(dog.heading, travel) - 90).abs() <= 90 - shallowest_crossing
@@ -32,6 +26,10 @@ fn is_under_nose(runner: Body, dog: Body) -> Bool {
 }
 
 pub fn takes_ball(dog: Dog, fox: Body) -> Bool {
+  spec is_alert = dog.target == :fox and dog.double_take == 0
+  spec is_at_jaws = is_in_fan(fox, dog.body, 24 * pixel)
+  claim result == (is_alert and is_at_jaws and not crosses_in_front(fox, dog.body))
+
   dog.target == :fox
     and dog.double_take == 0
     and dog.body.position.is_within(bite, fox.position)
@@ -66,4 +64,14 @@ pub spec fn is_crossed(dog: Dog, field: Field) -> Bool {
   any runner in runners.all {
     runner != :dog(dog.breed) and crosses_in_front(field.body(runner), dog.body)
   }
+}
+
+pub spec fn is_brushed(dog: Dog, field: Field) -> Bool {
+  dog.target == :fox and crosses_in_front(field.fox, dog.body)
+}
+
+// A fan reaches 45 degrees to each side of a dog's nose.
+spec fn is_in_fan(runner: Body, dog: Body, radius: Length) -> Bool {
+  offset = dog.position.offset_to(runner.position, dog.heading)
+  dog.position.is_within(radius, runner.position) and -offset.ahead < offset.right < offset.ahead
 }

@@ -64,23 +64,67 @@ pub fn Chase.step(edit self, steering: Heading?) {
     @field.dogs[i].target == was.target or attention.is_crossed(was, old @field)
   }
 
+  // It goes after the runner that crossed, or after the closest dog if that was a brush.
+  claim every i, was in old @field.dogs {
+    target = @field.dogs[i].target
+    if target != was.target {
+      if attention.is_brushed(was, old @field) {
+        (old @field).is_closest_dog(target, was)
+      } else {
+        attention.crosses_in_front((old @field).body(target), was.body)
+      }
+    }
+  }
+
+  // It misses no new runner that crosses, and if the fox is one of them, it goes after the fox.
+  claim every i, was in old @field.dogs {
+    every runner in runners.all {
+      is_new = runner != was.target and runner != :dog(was.breed)
+      is_seen =
+        was.double_take == 0 and attention.crosses_in_front((old @field).body(runner), was.body)
+      if old @outcome is none and is_new and is_seen {
+        @field.dogs[i].target != was.target and (runner != :fox or @field.dogs[i].target == :fox)
+      }
+    }
+  }
+
+  // A double take lasts for 30 ticks, counting that of the switch, and allows no other switch.
+  claim every i, was in old @field.dogs {
+    now = @field.dogs[i]
+    if now.target != was.target {
+      was.double_take == 0 and now.double_take == 29
+    } else if old @outcome is none {
+      now.double_take == max(Int(was.double_take) - 1, 0)
+    }
+  }
+
   // It never exceeds its own speed or turning limit.
   claim every i, was in old @field.dogs { was.breed.can_step(was.body, @field.dogs[i].body) }
 
   // A good brush always turns a chaser away from the fox.
   claim every i, was in old @field.dogs {
-    is_brushed = was.target == :fox and attention.crosses_in_front(old @field.fox, was.body)
-    if old @outcome is none and was.double_take == 0 and is_brushed {
+    if old @outcome is none and was.double_take == 0 and attention.is_brushed(was, old @field) {
       @field.dogs[i].target != :fox
     }
   }
 
-  // The ball is never lost to a dog that's far off, or that's shown to be chasing someone else.
+  // The ball is never lost to a dog that's far off, that's shown to be chasing someone else, or
+  // that's in a double take.
   claim if old @outcome is none and @outcome is some(:caught(breed)) {
     any dog in @field.dogs {
       dog.breed == breed
         and dog.target == :fox
+        and dog.double_take == 0
         and dog.body.position.is_within(24 * pixel, @field.fox.position)
+    }
+  }
+
+  // Unless the fox has just got out, it's caught exactly when a dog can take the ball.
+  claim if old @outcome is none and @outcome != :escaped {
+    if @outcome is some(:caught(breed)) {
+      attention.takes_ball(@field.dog(breed), @field.fox)
+    } else {
+      every dog in @field.dogs { not attention.takes_ball(dog, @field.fox) }
     }
   }
 

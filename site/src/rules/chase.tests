@@ -1,5 +1,6 @@
 import ./players
 import ./run { Run }
+import ./runners { Runner }
 
 fn played(place: Park, deal: Deal, steer: fn(Chase) -> Heading) -> Chase {
   var chase = Chase(place, deal)
@@ -98,17 +99,24 @@ fn expect_fair(run: Run) {
       expect measure(was.body, dog.body, 0).0 <= speed
       expect cosine(dog.body.heading - was.body.heading) >= cosine(turn) - 1e-9
       expect park.is_inside_fence(dog.body.position)
-      if dog.target != was.target { expect is_seen_crossed(was.body, earlier, before) }
+      if dog.target != was.target {
+        is_brush = was.target == :fox and is_seen_crossing(:fox, was.body, earlier, before)
+        expect is_seen_crossing(dog.target, was.body, earlier, before)
+          or (is_brush and dog.target == seen_closest(was, before))
+      }
     }
   }
 }
 
-fn is_seen_crossed(dog: Body, earlier: Field, now: Field) -> Bool {
-  runners.all.any(runner => {
-    (distance, ahead) = measure(dog, now.body(runner), dog.heading)
-    (stride, along) = measure(earlier.body(runner), now.body(runner), dog.heading)
-    distance <= 6400.0 and ahead > 0.7 * distance and along.abs() < stride * cosine(54)
-  })
+fn is_seen_crossing(runner: Runner, dog: Body, earlier: Field, now: Field) -> Bool {
+  (distance, ahead) = measure(dog, now.body(runner), dog.heading)
+  (stride, along) = measure(earlier.body(runner), now.body(runner), dog.heading)
+  distance <= 6400.0 and ahead > 0.7 * distance and along.abs() < stride * cosine(54)
+}
+
+fn seen_closest(dog: Dog, field: Field) -> Runner? {
+  others = field.dogs.filter(other => other.breed != dog.breed)
+  :dog((try others.min_by(other => measure(dog.body, other.body, 0).0)).breed)
 }
 
 // How far it is from one body to another, and how much of that is along a heading.

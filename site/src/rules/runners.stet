@@ -110,13 +110,27 @@ pub fn Field.body(self, runner: Runner) -> Body {
 }
 
 pub fn Field.closest_dog(self, dog: Dog) -> Breed {
-  claim result != dog.breed
+  claim @is_closest_dog(:dog(result), dog)
 
   others = Breed.all.filter(breed => breed != dog.breed)
   others.min_by(breed => @gap(dog, :dog(breed))) else panic("there are always three other dogs")
 }
 
+pub spec fn Field.is_closest_dog(self, runner: Runner, dog: Dog) -> Bool {
+  here = dog.body.position
+  runner is :dog(breed) and breed != dog.breed and every other in @dogs {
+    other.breed == dog.breed
+      or here.squared_distance(@dog(breed).body.position)
+        <= here.squared_distance(other.body.position)
+  }
+}
+
 pub fn Field.closest_runner(self, dog: Dog) -> Runner {
+  claim result != :dog(dog.breed)
+  claim every runner in all {
+    runner == :dog(dog.breed) or @gap(dog, result) <= @gap(dog, runner)
+  }
+
   other = Runner.dog(@closest_dog(dog))
   if @gap(dog, :fox) <= @gap(dog, other) { :fox } else { other }
 }
