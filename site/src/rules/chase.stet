@@ -1,6 +1,6 @@
 // One run through a park, a tick at a time. The claims on `Chase.step` are the rules of the game.
 import ./attention
-import ./geometry { Heading, Point, at_pixel, pixel }
+import ./geometry { Heading, Point, at_pixel, pixel, turn_toward }
 import ./habits { Deal }
 import ./park { Course, Gate, Pace, Park }
 import ./runners { Body, Breed, Dog, Field }
@@ -11,6 +11,9 @@ const release_gap = 2 * runners.ticks_per_second
 const hedge_pace = 45
 const fox_start = at_pixel(400, 320)
 const corners = [at_pixel(70, 70), at_pixel(890, 570), at_pixel(890, 70), at_pixel(70, 570)]
+
+// A hedge slows the dogs in every park, and holds nobody fast.
+claim every place: Park { 0 < hedge_pace < place.pace }
 
 pub type Outcome = escaped | caught(Breed) | locked_in
 
@@ -101,6 +104,37 @@ pub fn Chase.step(edit self, steering: Heading?) {
   // It never exceeds its own speed or turning limit.
   claim every i, was in old @field.dogs { was.breed.can_step(was.body, @field.dogs[i].body) }
 
+  // The dogs set off two seconds apart. Then each runs at the park's pace, or slower in a hedge.
+  claim every i, was in old @field.dogs {
+    if old @outcome is none { (old self).keeps_pace(was, @field.dogs[i].body) }
+  }
+
+  // While a dog keeps its target, it turns as far as it may toward where its habit aims.
+  claim every i, was in old @field.dogs {
+    now = @field.dogs[i]
+    wanted = was.body.position.heading_to(habits.aim(was, old @field, (old self).exit().center))
+    if old @outcome is none and now.target == was.target {
+      now.body.heading == turn_toward(was.body.heading, wanted, was.breed.turn_limit)
+    }
+  }
+
+  // The fox turns as it's steered, and a hedge slows it too.
+  claim if old @outcome is none {
+    was = old @field.fox
+    pace = if @course.is_in_hedge(was.position) { hedge_pace } else { 100 }
+    heading = turn_toward(was.heading, steering else was.heading, runners.fox_turn_limit)
+    ahead = was.position.moved(heading, runners.fox_speed * pace / 100)
+    @field.fox.heading == heading and @field.fox.position == park.inside_fence(ahead)
+  }
+
+  // A crossing is judged by the way that a runner has really just moved.
+  claim every runner in runners.all {
+    (from, now) = ((old @field).body(runner).position, @field.body(runner))
+    if old @outcome is none {
+      now.travel == if now.position == from { none } else { some(from.heading_to(now.position)) }
+    }
+  }
+
   // A good brush always turns a chaser away from the fox.
   claim every i, was in old @field.dogs {
     if old @outcome is none and was.double_take == 0 and attention.is_brushed(was, old @field) {
@@ -151,10 +185,18 @@ pub fn Chase.step(edit self, steering: Heading?) {
   @outcome = ending(@field, @course.gates.size - @gates_passed, @ticks)
 }
 
+spec fn Chase.keeps_pace(self, dog: Dog, next: Body) -> Bool {
+  here = dog.body.position
+  if @ticks < Int(dog.breed) * 2 * runners.ticks_per_second { return next.position == here }
+  pace = if @course.is_in_hedge(here) { hedge_pace } else { @park.pace }
+  ahead = here.moved(next.heading, dog.breed.top_speed * pace / 100)
+  next.position == if park.is_inside_fence(ahead) { ahead } else { here }
+}
+
 fn Chase.next_dog(self, dog: Dog) -> Dog {
   proved require park.is_inside_fence(dog.body.position)
   claim never panics
-  claim park.is_inside_fence(result.body.position)
+  claim park.is_inside_fence(result.body.position) and @keeps_pace(dog, result.body)
 
   var next = dog
   if attention.new_target(dog, @field) is some(target) { next.switch_to(target) }

@@ -16,13 +16,33 @@ test "every dog starts out after the fox, with the habit that it was dealt" {
 }
 
 test "the dogs set off two seconds apart" {
-  var chase = Chase(:green, 0), moving = List<Int>()
-  for _ in 0..81 {
-    chase.step(none)
-    moving.push(chase.field.dogs.count(dog => dog.body.position != corners[Int(dog.breed)]))
+  start = Chase(each(Park.all), each(0, 23))
+  for (tick, running) in [(0, 1), (79, 1), (80, 2), (159, 2), (160, 3), (239, 3), (240, 4)] {
+    dogs = stepped(Chase { ..start, ticks: tick }).field.dogs
+    moved = dogs.filter(dog => dog.body.position != start.field.dog(dog.breed).body.position)
+    expect moved.map(dog => dog.breed) == Breed.all[..running]
   }
+}
 
-  expect (moving[0], moving[79], moving[80]) == (1, 1, 2)
+// How far each dog runs in a tick, when all four are at one point and facing the fox.
+fn strides(place: Park, from: Point) -> List<Int> {
+  dogs = Breed.all.map(breed => Dog(breed, :straight, Body { position: from, heading: 0 }))
+  fox = Body { position: from.moved(0, 100 * pixel), heading: 0 }
+  chase = stepped(Chase { ..Chase(place, 0), field: Field(fox, dogs), ticks: 240 })
+  chase.field.dogs.map(dog => dog.body.position.x - from.x)
+}
+
+test "every dog is faster in each park than in the one before" {
+  by_park = Park.all.map(place => strides(place, at_pixel(400, 320)))
+  expect by_park[0] == [360, 333, 312, 292] and by_park[4] == [530, 490, 460, 430]
+  for i in 1..by_park.size {
+    for dog in 0..4 { expect by_park[i - 1][dog] < by_park[i][dog] }
+  }
+}
+
+test "a hedge slows every dog, in every park" {
+  place = each(Park.all)
+  expect strides(place, place.course().bushes[0]) == [238, 220, 207, 193]
 }
 
 test "every park can be escaped, however the habits are dealt" {

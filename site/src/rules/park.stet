@@ -64,6 +64,9 @@ pub table Park | title: Str        | pace: Pace {
   moon         | "Moonlight Heath" | 100
 }
 
+// Each park has faster dogs than the one before.
+claim every i in 1..Park.all.size { Park.all[i - 1].pace < Park.all[i].pace }
+
 pub Park is Json
 
 pub fn Park.next(self) -> Park? { Park.all.get(Int(self) + 1) }
@@ -77,6 +80,8 @@ pub fn Park.course(self) -> Course {
 }
 
 pub fn Course.is_in_hedge(self, point: Point) -> Bool {
+  claim result == any bush in @bushes { bush.is_within(20 * pixel, point) }
+
   @bushes.any(bush => bush.is_within(bush_radius, point))
 }
 

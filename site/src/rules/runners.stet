@@ -16,6 +16,12 @@ pub table Breed | title: Str  | dog_name: Str | top_speed: Length | turn_limit: 
   corgi         | "Corgi"     | "Biscuit"     | 430               | 6
 }
 
+// Each breed is slower than the one before, and turns more tightly, as the pack's cards say.
+claim every i in 1..Breed.all.size {
+  (before, breed) = (Breed.all[i - 1], Breed.all[i])
+  breed.top_speed < before.top_speed and breed.turn_limit > before.turn_limit
+}
+
 pub type Habit = straight | lead | cut_off | mimic
 
 pub type Runner = fox | dog(Breed)
