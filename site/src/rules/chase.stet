@@ -39,6 +39,9 @@ pub type Chase {
 pub fn Chase.new(place: Park, deal: Deal) -> Chase {
   claim result.park == place and result.course == place.course()
   claim result.gates_passed == 0 and result.ticks == 0 and result.outcome is none
+  claim every i, dog in result.field.dogs {
+    dog.habit == habits.dealt(deal)[i] and dog.target == :fox
+  }
 
   hand = habits.dealt(deal)
   dogs = Breed.all.map(breed => {

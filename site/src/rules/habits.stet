@@ -43,6 +43,8 @@ pub type Deal = Int where 0 <= it < deal_count
 
 // Each breed in turn draws one of the habits that are left.
 pub fn dealt(deal: Deal) -> List<Habit> {
+  claim result.size == 4 and every habit: Habit { result.has(habit) }
+
   var left = Habit.all.map(habit => habit), hand = List<Habit>(), rest: Int = deal
   for _ in Breed.all {
     choices = left.size

@@ -24,8 +24,25 @@ pub type Run {
 }
   // There's a frame for the start, and one for every tick.
   claim @frames.size == @chase.ticks + 1
+  claim identical(@frames[@chase.ticks].field, @chase.field)
+  // Each dog has the habit that it was dealt.
+  claim every i, dog in @chase.field.dogs { dog.habit == habits.dealt(@deal)[i] }
+  // The brief's rules hold from the first frame to the last.
+  claim every tick in 1..@frames.size { is_fair(@frames[tick - 1].field, @frames[tick].field) }
+  claim @spiral_ticks <= @longest_spiral <= @chase.ticks
+
+spec fn is_fair(before: Field, after: Field) -> Bool {
+  every i, was in before.dogs {
+    now = after.dogs[i]
+    now.habit == was.habit
+      and (now.target == was.target or attention.is_crossed(was, before))
+      and was.breed.can_step(was.body, now.body)
+  }
+}
 
 pub fn Run.new(place: Park, deal: Deal) -> Run {
+  claim result.deal == deal and result.chase.park == place and result.chase.ticks == 0
+
   chase = Chase(place, deal)
   Run { deal, chase, frames: [frame_of(chase)] }
 }
@@ -33,6 +50,16 @@ pub fn Run.new(place: Park, deal: Deal) -> Run {
 fn frame_of(chase: Chase) -> Frame { Frame { field: chase.field, exit: chase.exit().center } }
 
 pub fn Run.step(edit self, steering: Heading?) {
+  claim never panics
+  claim @deal == old @deal and @chase.park == old @chase.park
+
+  // It adds one frame, and never rewrites the earlier ones.
+  claim if old @chase.outcome is none {
+    @chase.ticks == old @chase.ticks + 1 and identical(@frames[..@chase.ticks], old @frames[..])
+  } else {
+    identical(self, old self)
+  }
+
   if @chase.outcome is not none { return }
   before = copy @chase.field
   @chase.step(steering)

@@ -22,6 +22,8 @@ pub fn encode(escape: Run) -> Text {
 
 // This is none unless the turns lead to an escape, and stop there.
 pub fn decode(code: Str) -> Run? {
+  claim if result is some(escape) { escape.chase.outcome == :escaped }
+
   [place, deal, turns] = code.split('-').list() else return none
   var run = Run(try Park.from_name(place), try Deal.of(try deal.to_int()))
   for letter in turns.bytes {
