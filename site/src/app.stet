@@ -5,6 +5,10 @@ import widgets/shortcuts
 import widgets/toasts
 import ./controls
 import ./game
+import ./rules/chase { Chase }
+import ./rules/habits
+import ./rules/quiz { Quiz }
+import ./rules/runners { Dog }
 import ./rules/share
 import ./sound
 import ./views/guide { HabitGuide }
@@ -13,6 +17,12 @@ import ./views/pack { Pack }
 import ./views/parks { ParkPicker }
 import ./views/stage { Stage }
 import ./views/study { Study }
+
+// The habits are secret. Apart from the chase itself, no view, handler or task can read them except
+// through the quiz, which gives nothing away until the player has had it checked.
+claim never uses Dog.secret_habit except [Chase.step, Quiz.answer, Quiz.aim]
+claim never uses habits.dealt except [Chase.new]
+claim never uses Quiz.check except [game.check_guesses]
 
 type Shortcut = pause | mute | help
 

@@ -40,7 +40,7 @@ pub fn Chase.new(place: Park, deal: Deal) -> Chase {
   claim result.park == place and result.course == place.course()
   claim result.gates_passed == 0 and result.ticks == 0 and result.outcome is none
   claim every i, dog in result.field.dogs {
-    dog.habit == habits.dealt(deal)[i] and dog.target == :fox
+    dog.secret_habit() == habits.dealt(deal)[i] and dog.target == :fox
   }
 
   hand = habits.dealt(deal)
@@ -62,7 +62,7 @@ pub fn Chase.step(edit self, steering: Heading?) {
 
   // Each dog keeps its habit.
   claim every i, was in old @field.dogs {
-    @field.dogs[i].breed == was.breed and @field.dogs[i].habit == was.habit
+    @field.dogs[i].breed == was.breed and @field.dogs[i].secret_habit() == was.secret_habit()
   }
 
   // It switches targets only when another runner crosses close in front of it.

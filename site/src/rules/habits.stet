@@ -20,7 +20,7 @@ pub fn aim(dog: Dog, field: Field, exit: Point) -> Point {
   here = dog.body.position
   target = field.body(dog.target)
   gap = here.distance(target.position)
-  wanted = match dog.habit {
+  wanted = match dog.secret_habit() {
     :straight => target.position
     :lead => target.position.moved(target.heading, min(gap * 4 / 5, longest_lead))
     :cut_off => {

@@ -16,8 +16,12 @@ test "a habit that's given to a second dog is taken from the first" {
 test "the score counts the dogs that were named rightly" {
   // The first deal hands the habits out in their own order.
   field = Chase(:green, 0).field
-  expect quiz_of([:straight, :lead, :cut_off, :mimic]).score(field) == 4
-  expect quiz_of([:straight, :cut_off, :mimic, :lead]).score(field) == 1
+  var right = quiz_of([:straight, :lead, :cut_off, :mimic])
+  var wrong = quiz_of([:straight, :cut_off, :mimic, :lead])
+  expect right.score(field) == 0
+  right.check()
+  wrong.check()
+  expect right.score(field) == 4 and wrong.score(field) == 1
 }
 
 test "a guess can't be changed once the answers are out" {

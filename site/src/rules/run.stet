@@ -26,7 +26,7 @@ pub type Run {
   claim @frames.size == @chase.ticks + 1
   claim identical(@frames[@chase.ticks].field, @chase.field)
   // Each dog has the habit that it was dealt.
-  claim every i, dog in @chase.field.dogs { dog.habit == habits.dealt(@deal)[i] }
+  claim every i, dog in @chase.field.dogs { dog.secret_habit() == habits.dealt(@deal)[i] }
   // The brief's rules hold from the first frame to the last.
   claim every tick in 1..@frames.size { is_fair(@frames[tick - 1].field, @frames[tick].field) }
   claim @spiral_ticks <= @longest_spiral <= @chase.ticks
@@ -34,7 +34,7 @@ pub type Run {
 spec fn is_fair(before: Field, after: Field) -> Bool {
   every i, was in before.dogs {
     now = after.dogs[i]
-    now.habit == was.habit
+    now.secret_habit() == was.secret_habit()
       and (now.target == was.target or attention.is_crossed(was, before))
       and was.breed.can_step(was.body, now.body)
   }

@@ -42,7 +42,7 @@ fn Body.stepped_to(self, position: Point, heading: Heading) -> Body {
 
 pub type Dog {
   pub readonly breed: Breed,
-  pub readonly habit: Habit,
+  habit: Habit,
   pub readonly body: Body,
   pub readonly target: Runner = :fox,
   // The ticks that are left of its double take, in which it can't switch again or take the ball.
@@ -52,6 +52,9 @@ pub type Dog {
   claim @target != :dog(@breed)
 
 pub fn Dog.new(breed: Breed, habit: Habit, body: Body) -> Dog { Dog { breed, habit, body } }
+
+// A claim in app.stet lists the only ways in which the page may reach this.
+pub fn Dog.secret_habit(self) -> Habit { @habit }
 
 pub fn Dog.switch_to(edit self, target: Runner) {
   proved require target != :dog(@breed)

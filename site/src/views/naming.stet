@@ -79,11 +79,12 @@ view Choices(breed: Breed) {
 }
 
 view Answer(dog: Dog) {
+  habit = game.quiz.answer(dog) else return
   guess = game.quiz.guess(dog.breed) else return
 
   <p class="answer">
-    <b>{words.habit_name(dog.habit)}</b>
-    if guess == dog.habit {
+    <b>{words.habit_name(habit)}</b>
+    if guess == habit {
       <span class="success"><Icon name={icons.check}/> "Right"</span>
     } else {
       <span class="danger"><Icon name={icons.x}/> "You said: {words.habit_name(guess)}"</span>

@@ -3,21 +3,21 @@ import icons { Icon }
 import ./animals
 import ../picture
 import ../rules/geometry { pixel }
-import ../rules/habits
+import ../rules/quiz { Quiz }
 import ../rules/run { Frame }
 import ../rules/runners { Breed, Dog, ticks_per_second }
 import ../words
 
 const nose_line = 110 * pixel
 
-pub view Snapshot(frame: Frame, spotlight: Breed?, shows_aims: Bool) {
+pub view Snapshot(frame: Frame, spotlight: Breed?, quiz: Quiz) {
   <svg class="snapshot" viewBox={picture.view_box} aria-hidden="true">
     <circle class="exit" r="24" transform={picture.at(frame.exit)}/>
     for dog in frame.field.dogs key dog.breed {
       is_lit = (spotlight else dog.breed) == dog.breed
       <g class="{dog.breed.name}" class.dimmed={not is_lit}>
         if is_lit {
-          <Evidence dog={dog} frame={frame} shows_aim={shows_aims}/>
+          <Evidence dog={dog} frame={frame} quiz={quiz}/>
         }
         <g class="dog" transform={picture.placement(dog.body)}><animals.Dog breed={dog.breed}/></g>
       </g>
@@ -27,13 +27,13 @@ pub view Snapshot(frame: Frame, spotlight: Breed?, shows_aims: Bool) {
 }
 
 // A habit shows in the difference between where a dog's target is and where its nose points.
-view Evidence(dog: Dog, frame: Frame, shows_aim: Bool) {
+view Evidence(dog: Dog, frame: Frame, quiz: Quiz) {
   here = dog.body.position
 
   <path class="to-target" d={picture.line_through([here, frame.field.body(dog.target).position])}/>
   <path class="nose" d={picture.line_through([here, here.moved(dog.body.heading, nose_line)])}/>
-  if shows_aim {
-    <g class="aim" transform={picture.at(habits.aim(dog, frame.field, frame.exit))}>
+  if quiz.aim(dog, frame.field, frame.exit) is some(aim) {
+    <g class="aim" transform={picture.at(aim)}>
       <circle r="9"/>
       <path d="M -14 0 H 14 M 0 -14 V 14"/>
     </g>

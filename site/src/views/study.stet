@@ -25,11 +25,7 @@ pub view Study(escape: Run) {
       <div class="board">
         <Drawing escape={escape} spotlight={@spotlight}/>
         if @is_replaying {
-          <Snapshot
-            frame={escape.frames[@tick]}
-            spotlight={@spotlight}
-            shows_aims={game.quiz.is_checked}
-          />
+          <Snapshot frame={escape.frames[@tick]} spotlight={@spotlight} quiz={game.quiz}/>
         }
       </div>
     </Zoomable>

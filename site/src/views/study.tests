@@ -138,7 +138,7 @@ fn deduce_habits(tab: BrowserTab) -> List<Text> {
   })
 
   expect matching.size == 1
-  matching[0].chase.field.dogs.map(dog => "{words.habit_name(dog.habit)}")
+  matching[0].chase.field.dogs.map(dog => "{words.habit_name(dog.secret_habit())}")
 }
 
 // The automatic player can be fairly caught, and then it tries again a little differently.
