@@ -1,6 +1,8 @@
 import test_tabs { BrowserTab, becomes_true, css, open_tab, wait }
-import ./helpers { drawn, points, running_tab, steer }
+import ./helpers { drawn, muted_tab, points, running_tab, steer }
+import ./rules/geometry { angle_between }
 import ./rules/players { across }
+import ./rules/run { Run }
 import ./rules/runners { Body, Breed }
 import ./rules/share
 import ./rules/park
@@ -231,4 +233,70 @@ test "a fan is drawn just as large as the rules have it" {
   // It reaches 64 pixels, to 45 degrees on each side.
   expect open_tab("/").attribute(css(".corgi .fan"), "d")
     == "M 0 0 L 45.3 -45.3 A 64 64 0 0 1 45.3 45.3 Z"
+}
+
+// Runs for half a second without steering, and works out the deal from where the dogs then face.
+fn watch_deal(tab: BrowserTab) -> Int {
+  tab.click("Run!")
+  wait(2s)
+  ticks = points(tab, ".fox-trail .trail").size - 1
+  headings = Breed.all.map(breed => drawn(tab, ".dog.{breed.name}").heading)
+  matching = List.filled_by(24, deal => deal).filter(deal => {
+    var run = Run(:green, deal)
+    for _ in 0..ticks { run.step(none) }
+
+    // A dog is drawn partway through its last turn.
+    Breed.all.all(breed => {
+      [from, to] = run.frames[ticks - 1..].map(frame => frame.field.dog(breed).body.heading)
+        else panic("there are two frames")
+      shown = headings[Int(breed)]
+      angle_between(from, shown) + angle_between(shown, to) == angle_between(from, to)
+    })
+  })
+
+  expect matching.size == 1
+  matching[0]
+}
+
+test "a page that's opened again has a new deal" {
+  tab = muted_tab()
+  var deals = Set<Int>()
+  for _ in 0..6 {
+    deals.add(watch_deal(tab))
+    tab.reload()
+  }
+
+  expect deals.size > 2
+}
+
+test "new rounds bring every deal, and the page says the same things whichever it is" {
+  set_time_limit(180s)
+  tab = muted_tab()
+  var deals = Set<Int>(), screens = Set<List<Text>>()
+  for _ in 0..400 {
+    if deals.size == 24 { break }
+    tab.click("Puppy Green, 0 rosettes")
+    ready = tab.screen()
+    deals.add(watch_deal(tab))
+    running = tab.screen()
+    tab.click("Pause")
+    screens.add([ready, running, tab.screen()])
+  }
+
+  expect deals.size == 24
+  expect screens.size == 1
+}
+
+test "a stall between two frames moves the chase on by only a tenth of a second" {
+  tab = muted_tab()
+  tab.set_frame_rate(1)
+  tab.click("Run!")
+  var ticks = List<Int>()
+  for _ in 0..12 {
+    wait(1s)
+    ticks.push(points(tab, ".fox-trail .trail").size - 1)
+  }
+
+  expect ticks[2..].all(tick => tick > 0)
+  for i in 3..ticks.size { expect ticks[i] - ticks[i - 1] == 4 }
 }

@@ -5,12 +5,17 @@ import ./rules/park { Park }
 import ./rules/players
 import ./rules/runners { Body, Breed }
 
-// A tab in which the countdown has just ended. It's muted, since sound needs Chromium, where a long
-// test is ten times slower.
-pub fn running_tab() -> BrowserTab {
+// Sound needs Chromium, where a long test is ten times slower.
+pub fn muted_tab() -> BrowserTab {
   tab = open_tab("/")
   tab.set_frame_rate(20)
   tab.click("Mute")
+  tab
+}
+
+// A tab in which the countdown has just ended.
+pub fn running_tab() -> BrowserTab {
+  tab = muted_tab()
   tab.click("Run!")
   wait(1500ms)
   tab

@@ -99,6 +99,27 @@ test "the slider shows where everyone was, and which gate was next" {
   expect points(tab, ".dalmatian .to-target")[1] == field.dog(:greyhound).body.position
 }
 
+test "until the answers are checked, the questions read the same whatever the deal" {
+  set_time_limit(120s)
+  escapes = List
+    .filled_by(8, i => finished(:green, 3 * i + i % 2))
+    .filter(run => run.chase.outcome == :escaped)
+  expect escapes.size > 2
+  var unchecked = Set<List<Text>>(), checked = Set<List<Text>>()
+  for escape in escapes {
+    tab = open_tab("/?escape={share.encode(escape)}")
+    blank = tab.texts(css("aside"))
+    name_habits(tab, ["Copies", "Runs straight", "Aims ahead", "Cuts off"])
+    tab.click("Trace Fifi")
+    tab.type("Moment", "0")
+    unchecked.add(blank + tab.texts(css("aside, .snapshot, .legend")))
+    tab.click("Check my answers")
+    checked.add(tab.texts(css("aside")))
+  }
+
+  expect unchecked.size == 1 and checked.size == escapes.size
+}
+
 test "where a dog aims is secret until the answers are checked" {
   tab = sample_tab()
   tab.type("Moment", "0")
