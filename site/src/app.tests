@@ -1,5 +1,6 @@
 import test_tabs { BrowserTab, becomes_true, css, open_tab, wait }
 import ./helpers { drawn, muted_tab, points, running_tab, steer }
+import ./rules/chase { Outcome }
 import ./rules/geometry { angle_between }
 import ./rules/players { across }
 import ./rules/run { Run }
@@ -299,4 +300,39 @@ test "a stall between two frames moves the chase on by only a tenth of a second"
 
   expect ticks[2..].all(tick => tick > 0)
   for i in 3..ticks.size { expect ticks[i] - ticks[i - 1] == 4 }
+}
+
+// Deals until it gets a round that ends as wanted if the fox is left alone, and plays that out.
+fn lost_tab(ending: Outcome) -> BrowserTab {
+  tab = muted_tab()
+  deals = List.filled_by(24, deal => deal).filter(deal => {
+    var run = Run(:green, deal)
+    while run.chase.outcome is none { run.step(none) }
+    run.chase.outcome == ending
+  })
+
+  expect not deals.is_empty()
+  for _ in 0..400 {
+    if deals.has(watch_deal(tab)) { break }
+    tab.click("Puppy Green, 0 rosettes")
+  }
+
+  tab.set_frame_rate(10)
+  expect becomes_true(120s, () => tab.is_visible("Try again"))
+  tab
+}
+
+test "running out of time says so, and wins nothing" {
+  set_time_limit(180s)
+  tab = lost_tab(:locked_in)
+  expect tab.texts(css(".notice h2, .notice p"))
+    == ["The park has closed", "You have one minute to get out."]
+  expect tab.texts(css(".clock")) == ["Closes in 0 s"]
+  expect tab.is_visible("Puppy Green, 0 rosettes")
+}
+
+test "losing the ball names the dog that took it" {
+  set_time_limit(180s)
+  (breed, name) = each((Breed.dalmatian, "Domino"), (Breed.poodle, "Fifi"))
+  expect lost_tab(:caught(breed)).texts(css(".notice h2")) == ["{name} got the ball back"]
 }
