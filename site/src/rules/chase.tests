@@ -153,7 +153,10 @@ test "an escape goes through every gate in turn, and counts each one as it does"
   (gates, route) = (run.chase.course.gates, run.frames.map(frame => frame.field.fox))
   var passed = 0
   for tick in 1..route.size {
-    if is_seen_through(gates[passed], route[tick - 1], route[tick]) { passed += 1 }
+    is_counted = run.frames[tick].exit != run.frames[tick - 1].exit
+      or (tick == run.chase.ticks and run.chase.outcome == :escaped)
+    expect is_seen_through(gates[passed], route[tick - 1], route[tick], is_counted) == is_counted
+    if is_counted { passed += 1 }
     expect run.frames[tick].exit == gates[min(passed, gates.size - 1)].center
   }
 
@@ -161,9 +164,13 @@ test "an escape goes through every gate in turn, and counts each one as it does"
   expect (run.chase.outcome == :escaped) == (passed == gates.size)
 }
 
-// The rules round toward the gate's line, so its far side begins one unit short of it.
-fn is_seen_through(gate: Gate, from: Body, to: Body) -> Bool {
+// The rules round, so within a fiftieth of a pixel of a gate's line or posts, either answer is
+// fair.
+fn is_seen_through(gate: Gate, from: Body, to: Body, if_in_doubt: Bool) -> Bool {
+  slack = if if_in_doubt { 2.0 } else { -2.0 }
   middle = Body { position: gate.center, heading: gate.heading }
-  is_beyond = [from, to].map(fox => measure(middle, fox, gate.heading).1 > -1.0)
-  is_beyond[0] != is_beyond[1] and measure(middle, to, gate.heading + 90).1.abs() < 3801.0
+  (start, end) = (measure(middle, from, gate.heading).1, measure(middle, to, gate.heading).1)
+  min(start, end) < slack
+    and max(start, end) > -slack
+    and measure(middle, to, gate.heading + 90).1.abs() < 3800.0 + slack
 }
