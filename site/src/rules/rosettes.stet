@@ -3,6 +3,7 @@ import json { Json }
 import ./park { Park }
 import ./quiz { Quiz }
 import ./run { Run }
+import ./runners
 
 pub table Rosette | title: Str | how: Str {
   escape          | "Escape"   | "Get out with the ball"
@@ -13,6 +14,18 @@ pub table Rosette | title: Str | how: Str {
 pub Rosette is Json
 
 pub fn Rosette.is_earned(self, run: Run, quiz: Quiz) -> Bool {
+  spec has_escaped = run.chase.outcome == :escaped
+  spec is_all_named = every dog in run.chase.field.dogs {
+    quiz.guess(dog.breed) == dog.secret_habit()
+  }
+
+  claim if self == :escape { result == has_escaped }
+  claim if self == :spiral {
+    result == (has_escaped and run.longest_spiral >= 3 * runners.ticks_per_second)
+  }
+
+  claim if self == :insight { result == (has_escaped and quiz.is_checked and is_all_named) }
+
   if run.chase.outcome != :escaped { return false }
   match self {
     :escape => true
@@ -37,6 +50,9 @@ pub fn Cabinet.has(self, place: Park, rosette: Rosette) -> Bool {
 pub fn Cabinet.add(edit self, place: Park, rosette: Rosette) {
   claim @has(place, rosette)
   claim every prize in old @prizes { @prizes.has(prize) }
+  claim every prize in @prizes {
+    prize == Prize { place, rosette } or (old @prizes).has(prize)
+  }
 
   if not @has(place, rosette) { @prizes.push(Prize { place, rosette }) }
 }

@@ -26,3 +26,16 @@ test "a rosette belongs to its park, and is kept once" {
   expect cabinet.prizes.size == 1 and cabinet.next_park() == :blossom
   expect not cabinet.has(:green, :spiral)
 }
+
+test "the next park is the first with no escape, and the first of all once there are none left" {
+  var cabinet = Cabinet()
+  cabinet.add(:green, :spiral)
+  cabinet.add(:common, :escape)
+  var offered: List<Park> = [cabinet.next_park()]
+  for place in [Park.green, :blossom, :frost, :moon] {
+    cabinet.add(place, :escape)
+    offered.push(cabinet.next_park())
+  }
+
+  expect offered == [:green, :blossom, :frost, :moon, :green]
+}
