@@ -336,3 +336,33 @@ test "losing the ball names the dog that took it" {
   (breed, name) = each((Breed.dalmatian, "Domino"), (Breed.poodle, "Fifi"))
   expect lost_tab(:caught(breed)).texts(css(".notice h2")) == ["{name} got the ball back"]
 }
+
+test "each fan is at its dog's nose, and is red only while that dog is after the fox" {
+  tab = running_tab()
+  brush_greyhound(tab)
+  for breed in Breed.all {
+    marks = "svg.lawn > .{breed.name}:not(.dog, .callout)"
+    expect drawn(tab, "{marks} > g") == drawn(tab, ".dog.{breed.name}")
+    expect tab.count(css("{marks}.after-fox .fan")) == if breed == :greyhound { 0 } else { 1 }
+  }
+}
+
+test "the cards and the guide describe each breed and each habit rightly" {
+  tab = open_tab("/")
+  expect tab.texts(css(".pack small")) == [
+    "Greyhound: fastest, with the widest turns",
+    "Dalmatian: fast, with wide turns",
+    "Poodle: slower, with tight turns",
+    "Corgi: slowest, with the tightest turns",
+  ]
+  expect tab.texts(css(".habits b, .habits small")) == [
+    "Runs straight",
+    "Its nose points right at its target.",
+    "Aims ahead",
+    "It heads for where its target will be.",
+    "Cuts off",
+    "It gets between its target and the next gate.",
+    "Copies",
+    "It runs the same way as whoever is closest.",
+  ]
+}

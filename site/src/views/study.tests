@@ -15,6 +15,7 @@ fn sample_tab() -> BrowserTab { open_tab("/?escape={share.encode(sample())}") }
 
 test "each dog's curve, sight lines and switches are drawn from its own chase" {
   (tab, escape) = (sample_tab(), sample())
+  expect points(tab, ".fox-curve") == escape.frames.map(frame => frame.field.fox.position)
   for breed in Breed.all {
     dogs = escape.frames.map(frame => frame.field.dog(breed))
     expect points(tab, ".{breed.name} .curve") == dogs.map(dog => dog.body.position)
