@@ -366,3 +366,21 @@ test "the cards and the guide describe each breed and each habit rightly" {
     "It runs the same way as whoever is closest.",
   ]
 }
+
+test "trying again stays in the same park" {
+  set_time_limit(120s)
+  tab = muted_tab()
+  tab.set_frame_rate(10)
+  tab.click("Moonlight Heath, 0 rosettes")
+  tab.click("Run!")
+  expect becomes_true(120s, () => tab.is_visible("Try again"))
+  tab.click("Try again")
+  expect tab.texts(css("#play .bar h2")) == ["Moonlight Heath"]
+}
+
+test "saved rosettes that can't be read leave the game playable" {
+  tab = muted_tab()
+  tab.store(:local, "rosettes", each("\{", `{"prizes":[{"place":"beach","rosette":"escape"}]}`))
+  tab.reload()
+  expect tab.is_visible("Run!") and tab.is_visible("Puppy Green, 0 rosettes")
+}

@@ -1,5 +1,6 @@
 import test_tabs { BrowserTab, css, open_tab, wait }
 import ../helpers { drawn, numbers, play, points, running_tab }
+import ../rules/park { Park }
 import ../rules/players { finished }
 import ../rules/run { Run }
 import ../rules/runners { Body, Breed }
@@ -164,7 +165,7 @@ fn deduce_habits(tab: BrowserTab) -> List<Text> {
 }
 
 // The automatic player can be fairly caught, and then it tries again a little differently.
-fn escape_puppy_green(tab: BrowserTab) {
+fn escape_from(tab: BrowserTab, place: Park) {
   nerves: List<u8> = [90, 75, 65]
   for nerve in nerves {
     if tab.is_visible("Try again") {
@@ -172,14 +173,14 @@ fn escape_puppy_green(tab: BrowserTab) {
       wait(1500ms)
     }
 
-    play(tab, :green, 900, nerve: nerve)
+    play(tab, place, 900, nerve: nerve)
   }
 }
 
 test "a whole round: escape by the keys, read the habits off the drawing, and win rosettes" {
   set_time_limit(300s)
   tab = running_tab()
-  escape_puppy_green(tab)
+  escape_from(tab, :green)
   expect tab.is_visible("Escaped from Puppy Green")
   route = points(tab, ".fox-curve")
   expect route[0] == helpers.point_of(400.0, 320.0)
@@ -249,7 +250,7 @@ test "a round that follows a link starts with no guesses, and can win rosettes" 
   tab.click("Puppy Green, 0 rosettes")
   tab.click("Run!")
   wait(1500ms)
-  escape_puppy_green(tab)
+  escape_from(tab, :green)
   expect tab.count(css(".choices [aria-pressed=false]")) == 16
   expect tab.count(css("nav .ribbon-escape.won")) == 1
 }
@@ -259,4 +260,29 @@ test "a ring is drawn where its dog switched" {
   [x, y] = numbers(sample_tab(), ".dalmatian .switch:nth-of-type(2)", "transform")
     else panic("that isn't a point")
   expect helpers.point_of(x, y) == sample().frames[133].field.dog(:dalmatian).body.position
+}
+
+test "an escape wins in its own park, and keeps what another tab has won meanwhile" {
+  set_time_limit(300s)
+  tab = helpers.muted_tab()
+  tab.click("Blossom Walk, 0 rosettes")
+  tab.click("Run!")
+  wait(1500ms)
+  tab.store(
+    :local,
+    "rosettes",
+    `{"prizes":[{"place":"moon","rosette":"insight"}]}`,
+    is_heard: false,
+  )
+  escape_from(tab, :blossom)
+  expect tab.is_visible("Escaped from Blossom Walk")
+  expect tab.count(css("nav [aria-pressed=true] .ribbon-escape.won")) == 1
+  expect tab.count(css("nav .ribbon-escape.won")) == 1
+  expect tab.count(css("nav .ribbon-insight.won")) == 1
+  expect tab.is_visible("Moonlight Heath, 1 rosette")
+
+  name_habits(tab, ["Copies", "Runs straight", "Aims ahead", "Cuts off"])
+  tab.click("Check my answers")
+  tab.click("Deal again here")
+  expect tab.is_visible("Run!") and tab.texts(css("#play .bar h2")) == ["Blossom Walk"]
 }
