@@ -15,32 +15,49 @@ It's HTML and SVG, written in Stet. Stet's pages are experimental, and this one 
 
 ## How the brief was read
 
-- **"Another runner"** is anyone but the dog itself, so it includes the fox that the dog is chasing. That brush turns the dog onto the closest dog. Any other runner that crosses becomes its target.
+- **"Another runner"** is anyone but the dog itself, so it includes the fox that the dog is chasing. That brush turns the dog onto the closest dog. Any other runner that crosses becomes its target. If the fox crosses at the same moment as a dog, it's the fox that counts.
 - **"Crosses close in front"** means moving through the dog's fan, a quarter circle with a radius of 64 pixels, at 55° to 125° to the way that the dog faces. After a switch, the dog does a double take for ¾ of a second, in which it can't switch again or take the ball.
 - **"The exit"** is the next gate that the fox has to take.
 - **"Copies"** means that it takes the closest runner's heading, while leaning a little toward its own target.
 
-Hedges slow everyone, the dogs set off two seconds apart, and time slows while a chaser is close. Trying again after a loss keeps the same deal. An escape that's opened from a link wins no rosettes. A link holds the fox's turns and not the curves, so a change to how anyone moves would break old links.
+Hedges slow everyone, the dogs set off two seconds apart, and time slows while a chaser is close. A stall between frames counts as a tenth of a second at most. Each new round is dealt at random, so one in 24 repeats the last by chance, and trying again after a loss keeps the same deal. An escape that's opened from a link wins no rosettes. A link holds the fox's turns and not the curves, so a change to how anyone moves would break old links.
 
 ## The rules
 
-These are **proved** of every tick, in every park, however the fox is steered (`Chase.step` in site/src/rules/chase.stet).
+### Proved
 
-- Every dog has exactly one target, which is never itself, and keeps its habit.
-- A dog switches targets only when another runner is within 64 pixels, ahead of it and moving across it. Working out those directions takes trigonometry, which is only tested.
+These hold of every tick, in every park, however the fox is steered (`Chase` and `Chase.step` in site/src/rules/chase.stet). The first three are the brief's, and are also proved of a round's whole recording (`Run` in run.stet).
+
+- Every dog has exactly one target, which is never itself, and keeps the habit that it was dealt. Each deal gives out all four.
+- A dog switches targets only when another runner moves across its fan.
 - No dog moves further in a tick than its breed's speed, or turns more than its breed's limit.
-- A brush always turns a chaser away from the fox, unless it's in a double take.
-- The ball is lost only to a dog that's chasing the fox and is within 24 pixels of it, and a chase that has ended never changes.
+- A brush always turns a chaser onto the closest dog, and any other new runner that crosses always draws a dog after it, or after one that crossed with it. The exception is a double take, which lasts ¾ of a second, and in which a dog neither switches nor takes the ball.
+- Outside a double take, a dog takes the ball exactly when it's chasing the fox, and the fox is in its fan, within 24 pixels and not crossing. An escape on the same tick wins.
+- A gate counts only if it's the next one and the fox goes between its posts, and it's an escape exactly when all have counted. Otherwise the park closes after a minute. A chase that has ended never changes.
+- The dogs set off two seconds apart, and then run at the park's pace unless the fence is in the way. Each park's pace is higher than the one before, a hedge slows everyone, and nobody gets outside the fence.
+- While a dog keeps its target, it turns as far as it may toward where its habit aims. The fox turns as it's steered.
+- A tick never panics.
 
-It's also proved that no habit is named for two dogs, that guesses can't be checked until there are four or changed afterward, and that adding a rosette loses no other. The proofs are about calls that return, and don't rule out a panic.
+It's also proved that no habit is named for two dogs, that guesses can be checked exactly when there are four and can't be changed afterward, and that the score counts the right ones. Each rosette is earned exactly by its rule, adding one neither loses nor adds another, and a link opens nothing but an escape.
 
-These are **only tested**.
+**The secret.** The quiz is proved to give no habit, aim or score until it's checked. The compiler refuses any view, handler or task that reads a dog's habit in another way, or looks up what a deal holds (the claims in site/src/app.stet). The deal's number isn't hidden, though. It's in a shared link, so someone who has read the source can work out the answers from that.
 
-- Where each habit aims, and that each of the 24 deals gives out all four.
+**Where the proofs stop.** The claims share their geometry with the code, so they take on trust the distance between two points, which way a heading points, and what's ahead of a dog or a gate. They count in ticks, and it's the page that runs 40 of those in a second. They say nothing of what's drawn, or of when the page deals, steps or awards. Outside a tick, they're about calls that return, and don't rule out a panic.
+
+### Only tested
+
+- That geometry. The speeds, turns, switches and gates of whole rounds are measured again in floats from the recorded positions.
+- Where each habit aims, and that no two deals are alike.
 - That every park can be escaped with every deal, by an automatic player.
-- The speeds, turns and crossings of whole rounds, measured again in floats from the recorded positions.
-- Gates, hedges, the fence, closing time, scores, what earns a rosette, and links.
-- What the page shows and does. One test escapes by the keys, works out the habits from the drawn curves alone, and names them. The sounds are played in a test, but nothing listens to them.
+- Counting brushes, timing a spiral, and that a link brings back the same escape.
+- That new rounds bring all 24 deals and trying again keeps the deal, and that the page's text is the same for every deal, as a chase starts and while the habits are being named.
+- The clock: the countdown, pausing, slow motion and stalls.
+- That a rosette goes to the right park, isn't won from a link, and doesn't wipe out another tab's.
+- What the page shows and does, including the keys, each ending's card, and where the gates, hedges and fans are drawn. One test escapes by the keys, works out the habits from the drawn curves alone, and names them.
+
+### Not checked
+
+The sounds are played in a test, but nothing listens to them, or to the mute. Nothing tests the pause when the window loses the focus but stays in view, the notice for a link that couldn't be copied, or the words "You!" and "Woof!" at a switch. No rule above relies on a check at run time.
 
 ## The code
 
