@@ -1,4 +1,5 @@
-import ./players { finished }
+import ./links
+import ./players
 
 fn earned(run: Run, quiz: Quiz) -> List<Rosette> {
   Rosette.all.filter(rosette => rosette.is_earned(run, quiz))
@@ -8,11 +9,11 @@ test "a spiral earns its rosette only with an escape" {
   var run = Run(:common, 3)
   while not run.has_spiraled() { run.step(players.swerving(run.chase)) }
   expect earned(run, Quiz()) == []
-  expect earned(finished(:common, 3), Quiz()) == [:escape, :spiral]
+  expect earned(links.sample(), Quiz()) == [:escape, :spiral]
 }
 
 test "right guesses earn nothing until they're checked, so a rosette can't give them away" {
-  run = finished(:common, 3)
+  run = links.sample()
   var quiz = Quiz()
   for dog in run.chase.field.dogs { quiz.choose(dog.breed, dog.habit) }
   expect not earned(run, quiz).has(:insight)

@@ -1,3 +1,4 @@
+import ./links
 import ./players { finished }
 
 test "a curve has a point for each tick" {
@@ -22,7 +23,7 @@ test "the switches alone tell whom each dog was chasing at every tick" {
 }
 
 test "only the switches that the fox causes by crossing its own chaser are brushes" {
-  run = finished(:common, 3)
+  run = links.sample()
 
   // At 386 the fox wins a dog back, and at 499 one of its chasers is drawn off by another dog.
   expect [386, 499].all(tick => run.switches.any(switch => switch.tick == tick))

@@ -1,3 +1,4 @@
+import ./links
 import ./players { finished }
 
 test "an escape comes back from its code exactly, and any other ending doesn't come back" {
@@ -16,3 +17,15 @@ test "a code that's been cut short, added to or damaged is refused" {
 }
 
 test "text that isn't a code is refused" (text: Text) { expect decode(text) is none }
+
+// A number that depends on where every dog was at every tick.
+fn fingerprint(code: Str) -> Int? {
+  (try decode(code)).frames.sum(frame => {
+    frame.field.dogs.sum(dog => dog.body.position.x + 7 * dog.body.position.y)
+  })
+}
+
+test "a link that's been given out still draws the same curves" {
+  expect links.first.filter_map(fingerprint)
+    == [672_788_195, 902_941_955, 1_012_033_795, 1_028_855_424, 1_153_722_722]
+}

@@ -1,5 +1,6 @@
 import test_tabs { BrowserTab, css, open_tab, wait }
 import ../helpers { drawn, numbers, play, points, running_tab }
+import ../rules/links { sample }
 import ../rules/park { Park }
 import ../rules/players { finished }
 import ../rules/run { Run }
@@ -8,9 +9,6 @@ import ../rules/share
 import ../words
 
 with test_tabs
-
-// In this deal Dash copies, Domino runs straight, Fifi aims ahead and Biscuit cuts off.
-fn sample() -> Run { finished(:common, 3) }
 
 fn sample_tab() -> BrowserTab { open_tab("/?escape={share.encode(sample())}") }
 
