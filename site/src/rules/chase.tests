@@ -174,3 +174,14 @@ fn is_seen_through(gate: Gate, from: Body, to: Body, if_in_doubt: Bool) -> Bool 
     and max(start, end) > -slack
     and measure(middle, to, gate.heading + 90).1.abs() < 3800.0 + slack
 }
+
+test "the dog that runs straight catches a slower fox that keeps to the fence" {
+  // In this deal the greyhound runs straight, and the others haven't set off.
+  start = Chase(:moon, 0)
+  var dogs = copy start.field.dogs
+  dogs[0] = Dog(:greyhound, :straight, Body { position: at_pixel(100, 40), heading: 0 })
+  fox = Body { position: at_pixel(160, 20), heading: 0 }
+  var chase = Chase { ..start, field: Field(fox, dogs) }
+  for _ in 0..60 { chase.step(none) }
+  expect chase.outcome == :caught(:greyhound)
+}
