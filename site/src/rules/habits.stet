@@ -17,6 +17,9 @@ const lean_length = 45 * pixel
 const fence_clearance = 20
 
 pub fn aim(dog: Dog, field: Field, exit: Point) -> Point {
+  // The dog that runs straight aims at its target itself, wherever in the park that is.
+  claim if dog.secret_habit() == :straight { result == field.body(dog.target).position }
+
   here = dog.body.position
   target = field.body(dog.target)
   gap = here.distance(target.position)
