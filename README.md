@@ -20,7 +20,9 @@ It's HTML and SVG, written in Stet. Stet's pages are experimental, and this one 
 - **"The exit"** is the next gate that the fox has to take.
 - **"Copies"** means that it takes the closest runner's heading, while leaning a little toward its own target.
 
-Hedges slow everyone, the dogs set off two seconds apart, and time slows while a chaser is close. A stall between frames counts as a tenth of a second at most. Each new round is dealt at random, so one in 24 repeats the last by chance, and trying again after a loss keeps the same deal. An escape that's opened from a link wins no rosettes. A link holds the fox's turns and not the curves, so a change to how anyone moves would break old links.
+Hedges slow everyone, the dogs set off two seconds apart, and time slows while a chaser is close. A stall between frames counts as a tenth of a second at most. Each new round is dealt at random, so one in 24 repeats the last by chance, and trying again after a loss keeps the same deal. An escape that's opened from a link wins no rosettes.
+
+A link holds the fox's turns and not the curves, so it's played again by the edition of the rules that it was made with, and a change to how anyone moves needs a new edition (site/src/rules/habits.stet). New rounds go by the second. In a link from the first, the dog that runs straight keeps its aim 20 pixels off the fence, as the other three always do.
 
 ## The rules
 
@@ -35,7 +37,7 @@ These hold of every tick, in every park, however the fox is steered (`Chase` and
 - Outside a double take, a dog takes the ball exactly when it's chasing the fox, and the fox is in its fan, within 24 pixels and not crossing. An escape on the same tick wins.
 - A gate counts only if it's the next one and the fox goes between its posts, and it's an escape exactly when all have counted. Otherwise the park closes after a minute. A chase that has ended never changes.
 - The dogs set off two seconds apart, and then run at the park's pace unless the fence is in the way. Each park's pace is higher than the one before, a hedge slows everyone, and nobody gets outside the fence.
-- While a dog keeps its target, it turns as far as it may toward where its habit aims. The fox turns as it's steered.
+- While a dog keeps its target, it turns as far as it may toward where its habit aims. For the dog that runs straight, that's the target itself, except in a link from the first edition. The fox turns as it's steered.
 - A tick never panics.
 
 It's also proved that no habit is named for two dogs, that guesses can be checked exactly when there are four and can't be changed afterward, and that the score counts the right ones. Each rosette is earned exactly by its rule, adding one neither loses nor adds another, and a link opens nothing but an escape.
@@ -47,9 +49,9 @@ It's also proved that no habit is named for two dogs, that guesses can be checke
 ### Only tested
 
 - That geometry. The speeds, turns, switches and gates of whole rounds are measured again in floats from the recorded positions.
-- Where each habit aims, and that no two deals are alike.
+- Where the other three habits aim, and that no two deals are alike.
 - That every park can be escaped with every deal, by an automatic player.
-- Counting brushes, timing a spiral, and that a link brings back the same escape.
+- Counting brushes, timing a spiral, that a link brings back the same escape, and that ten links from the two editions still draw the same curves.
 - That new rounds bring all 24 deals and trying again keeps the deal, and that the page's text is the same for every deal, as a chase starts and while the habits are being named.
 - The clock: the countdown, pausing, slow motion and stalls.
 - That a rosette goes to the right park, isn't won from a link, and doesn't wipe out another tab's.

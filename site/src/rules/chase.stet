@@ -1,7 +1,7 @@
 // One run through a park, a tick at a time. The claims on `Chase.step` are the rules of the game.
 import ./attention
 import ./geometry { Heading, Point, at_pixel, pixel, turn_toward }
-import ./habits { Deal }
+import ./habits { Deal, Edition }
 import ./park { Course, Gate, Pace, Park }
 import ./runners { Body, Breed, Dog, Field }
 
@@ -18,6 +18,7 @@ claim every place: Park { 0 < hedge_pace < place.pace }
 pub type Outcome = escaped | caught(Breed) | locked_in
 
 pub type Chase {
+  pub readonly edition: Edition,
   pub readonly park: Park,
   pub readonly course: Course,
   pub readonly field: Field,
@@ -36,8 +37,8 @@ pub type Chase {
   claim @ticks < 60 * runners.ticks_per_second or @outcome is not none
   claim if @outcome == :locked_in { @ticks == 60 * runners.ticks_per_second }
 
-pub fn Chase.new(place: Park, deal: Deal) -> Chase {
-  claim result.park == place and result.course == place.course()
+pub fn Chase.new(place: Park, deal: Deal, edition: Edition = habits.latest) -> Chase {
+  claim result.edition == edition and result.park == place and result.course == place.course()
   claim result.gates_passed == 0 and result.ticks == 0 and result.outcome is none
   claim every i, dog in result.field.dogs {
     dog.secret_habit() == habits.dealt(deal)[i] and dog.target == :fox
@@ -50,7 +51,7 @@ pub fn Chase.new(place: Park, deal: Deal) -> Chase {
   })
 
   fox = Body { position: fox_start, heading: 0 }
-  Chase { park: place, course: place.course(), field: Field(fox, dogs) }
+  Chase { edition, park: place, course: place.course(), field: Field(fox, dogs) }
 }
 
 // The gate that the fox has to take next. Once it has escaped, that's still the last one.
@@ -115,7 +116,8 @@ pub fn Chase.step(edit self, steering: Heading?) {
   // While a dog keeps its target, it turns as far as it may toward where its habit aims.
   claim every i, was in old @field.dogs {
     now = @field.dogs[i]
-    wanted = was.body.position.heading_to(habits.aim(was, old @field, (old self).exit().center))
+    aim = habits.aim(was, old @field, (old self).exit().center, old @edition)
+    wanted = was.body.position.heading_to(aim)
     if old @outcome is none and now.target == was.target {
       now.body.heading == turn_toward(was.body.heading, wanted, was.breed.turn_limit)
     }
@@ -172,9 +174,9 @@ pub fn Chase.step(edit self, steering: Heading?) {
     @gates_passed == old @gates_passed + if went_through { 1 } else { 0 }
   }
 
-  // The clock moves on by one tick, and the park stays as it is.
+  // The clock moves on by one tick, and the rules and the park stay as they are.
   claim if old @outcome is none { @ticks == old @ticks + 1 }
-  claim @park == old @park and identical(@course, old @course)
+  claim @edition == old @edition and @park == old @park and identical(@course, old @course)
 
   // An escape is never taken back.
   claim if old @outcome is not none { identical(self, old self) }
@@ -203,7 +205,7 @@ fn Chase.next_dog(self, dog: Dog) -> Dog {
 
   var next = dog
   if attention.new_target(dog, @field) is some(target) { next.switch_to(target) }
-  aim = habits.aim(next, @field, @exit().center)
+  aim = habits.aim(next, @field, @exit().center, @edition)
   pace = if @ticks >= release_tick(dog.breed) { @pace_at(dog.body.position, @park.pace) } else { 0 }
   next.run_toward(aim, pace)
   next

@@ -13,18 +13,29 @@ const closing_range = 170 * pixel
 const copied_length = 90 * pixel
 const lean_length = 45 * pixel
 
-// An aim is kept this many pixels off the fence, so that a dog at the fence always turns away.
+// An aim that could be beyond the fence is kept this many pixels inside it, so that a dog at the
+// fence always turns away.
 const fence_clearance = 20
 
-pub fn aim(dog: Dog, field: Field, exit: Point) -> Point {
+// A link is played again to draw its curves, so it has to go by the rules that it was made with.
+// In the first edition, even the dog that runs straight kept its aim off the fence.
+pub type Edition = first | second
+
+// Every new round goes by this one.
+pub const latest = Edition.second
+
+pub fn aim(dog: Dog, field: Field, exit: Point, edition: Edition) -> Point {
   // The dog that runs straight aims at its target itself, wherever in the park that is.
-  claim if dog.secret_habit() == :straight { result == field.body(dog.target).position }
+  claim if dog.secret_habit() == :straight and edition != :first {
+    result == field.body(dog.target).position
+  }
 
   here = dog.body.position
   target = field.body(dog.target)
   gap = here.distance(target.position)
   wanted = match dog.secret_habit() {
-    :straight => target.position
+    :straight if edition == :first => target.position
+    :straight => return target.position
     :lead => target.position.moved(target.heading, min(gap * 4 / 5, longest_lead))
     :cut_off => {
       cut = min(target.position.distance(exit) * 2 / 3, gap * gap / closing_range)

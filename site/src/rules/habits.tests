@@ -2,10 +2,13 @@ import ./geometry { at_pixel }
 import ./helpers { body_at, field_with }
 
 // The greyhound is at (300, 300), and the exit is at (800, 100).
-fn greyhound_aim(field: Field) -> Point { aim(field.dog(:greyhound), field, at_pixel(800, 100)) }
+fn greyhound_aim(field: Field) -> Point {
+  aim(field.dog(:greyhound), field, at_pixel(800, 100), latest)
+}
 
 test "one habit runs straight at its target" {
   expect greyhound_aim(field_with(body_at(400, 300, 90))) == at_pixel(400, 300)
+  expect greyhound_aim(field_with(body_at(940, 20, 90))) == at_pixel(940, 20)
 }
 
 test "one aims ahead, and further ahead of a distant target, up to a limit" {
@@ -19,7 +22,8 @@ test "one gets between its target and the exit, and closes in once it's near" {
 
   // The fox is 85 pixels off, which is half of the closing range, and the exit is due south of it.
   near = field_with(body_at(385, 300, 0), habit: :cut_off)
-  expect aim(near.dog(:greyhound), near, at_pixel(385, 600)) == Point { x: 38_500, y: 34_250 }
+  expect aim(near.dog(:greyhound), near, at_pixel(385, 600), latest)
+    == Point { x: 38_500, y: 34_250 }
 }
 
 test "one copies whoever is closest, whether that's the fox or a dog" {

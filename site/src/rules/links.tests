@@ -1,4 +1,5 @@
-// The codes from real links, one for each park. People keep their links, so never change these.
+// The codes from real links, one for each park in each edition of the rules. People keep their
+// links, so never change these. A change to how anyone moves needs a new edition.
 import ./run { Run }
 import ./share
 
@@ -10,8 +11,16 @@ pub const first: List<Text> = [
   "moon-22-aaaiiiiiiiiiiiiiiiiiiiiiiiiiiiiiiiiiiiiiiiiiiiiiiiiiiiiiiiiiiiiiiiiiiiiiiiiiiiiiiiiiiiiiiiiiiihjhjhijhqqqqqqqqqqqqqqqqqqqqiiiiiiiiiiiiiiiiiiiiiiiiiiiiiiiiaaaqqqiiijhjhjhjhijhjhjhjhjhjhjhjhijihjhjhjihjhjihjhjhjhjhjhjaaacqqqqkiaaaabfffffffffffffffffqqqqqqqqqqqqqqqqjfffffffffffffffffffffffaaaaceeeeemmmmmmeeeeejjqqqqqqqqqqqqqqqqqqqqqqqqqdqqqqqiiiiiiiiiiiihjhaaaaaaaciiiiiiiiiiiiiiiiiiiiiiiiiiiiiiiiiiiiiiiiiiiiiiiiiiiiiiiiiiiiiiiiiiiiiiiiiiiiiiiiiiiiiiiiiiiiiiiijhjhjhjhjhjhjhjhjhijhjhqqqqqqqqqqqqqqqqqqqqqiiiiiiiiiiiiiiiiiiiiiiiiiiqqqqqqaaaaaafiiiiiiiiiiiiiiiiiiiiiiiijihjhjhjhjihjhjhjhjihjhjhjihjhjhjhjihjhjhjihjhjhjhjihjhjhjihjhjhijhjhjhijhjhijhjhjhjhjhjhjihjhjhjhjihjhjhjihjhjhjhaaaaaaaaaaaaaaaaaaaaaeiiiiiiiiiiiiiiiiiiiiiiiiiiiiiiiiiiiiiiiiiiiiiiiiiiiiiiiiiiiiiiiiiihjiihjihjhjhjhjhjhjhjhjhjhjhjhjhjhjhjhjihjhjhjhjhjaaaaaaaaaaaafiiiiiiiiiiiiiiiiiiiiiiiiiiiiiiiiiiiiiiiiiiiiiiiiiiiiiiiiiiiiiiiiiiiiiiiiiijhjhjhjihjhjihjhjihjaaaaaaaaaaaaaaaaaaagiiiiiiiiiiiiiiiiiiiiiiiiiiiiiiiiiiiiiiiiiiiiiiiiiiiiiiiiiiiiiiiiiiiiiiiiiiiiiiiiiiiiiiiiiiiiiiiiiiiiihjhjhjhjhjhjhjhjhjhjhjhaaaaaaaaaaaaaaaaaaagiiiiiiiiiiiiiiiiiiiiiiiiiiiiiiiiiiiiiiiiiiiiiiiiiiiiiiiiiiiiiiiiiiiiiiiiiiiiiiiiiiiiiiiiiiiiiiiiiiiiiiiiiiiiiijhjhjhijhjhjhijhjhijhjhjhijhjhjhijhjhjh",
 ]
 
-// The escape from Conker Common. In its deal Dash copies, Domino runs straight, Fifi aims ahead and
-// Biscuit cuts off.
+pub const second: List<Text> = [
+  "2-green-1-aaaahiiiiiiiiiiiiiiiiihjhjhjhijhjhijhjhjhijhjhjhijhjhjhijhjhijhqqqqqqqqqqqqqqqqliiiiiiiiiiiiiiiiiiiiiiiiiiiiiiiiiiiiiiiiiiiiiiaaaaaaeiiiiiiqqqaqqqqqqqqqqqqqqqqqqqqpiiiiiiiiijhjhjhjhqqqqnefmmmmmmmmmmmmmmmmmmmmmmaaaaaaaaaaaaaaammkfaaadiiiiiiiiiiiiiiiiiiiiiiiiiiiiiiiiiiiiiiiiiiiiiiiiiiiiiiiiiiiiiiiiiiiiiihjhjhaaaaaaaaaaaaaaiiiiiiiiiiiiiiiiiaaaiqqqjiiiiiiiiiiiiiiiiiiiiiiiiiiiiiiihjihjhjhjihjhjhjihjhjaaaaabiiiiijhjhjhjaaaaaaabiiiiiiiiiiiiiiiiiiiiiiiiiiiiiiiiiiiiiiiiiiiiiiiiiiiiiiiiiiiiiiiiiiiiiiiiiiiiiiiiiiiiiiiiiiijhjihjhjhijhjhjhijhjhijhjhjhijhjhjhijhjhjhijhjhjhijhjhijhjhj",
+  "2-blossom-8-qqqqqpiiiiiiiiiiiiiiiiiiiiiiiiiiiiiiiiiiiiiiiiiiiiiiiiiiaaaaaaaaaaaagiiiiiiiiiiiiiiiiiiiiiiiiiiiiiiiiiiiiiiiiiiiiiiiiiiiiiiiiiiiiiiiiiihaaaaaaaaaaaaaabiiiiiiiiiiiiiiiiqqqmaaadiiiiiiiiiiiiiiiiiiiiiiiiiiiiiiiiiiiiiiiiiiiiiiiiiiiiiiiiiiiiiiiiiiiiiiijhjhjhjihjhjhjhjihjhjhjihjaaaaaaaaaaaafiiiiiiiiiiiiiiiiiiiiiiiiiiiiiiiiiiiiiiiiaaaaqqqqmiiiiiiiiiiiiiiiiiiiiiiihjaaaaaaaaaaaaaaaaaahoiihihhghhggijkmddqccccccccccccccccccqqqqaadlqqqqqqqqqqqqqqqiiiiiiiiiiiiiiiiiiiiiiiiiiiiiiiiiiiiiiiiiiiiiiiiiihjhjhjhaaaaaaaaaaaaaaaaaaaaafiiiiiiiiiiiiiiiiiiiiiiiiiiiiiiiiiiiiiiiiiiiiiiiiiiiiiiiiihjhjhijhjhjhijhjhjhjhjhjhjhjhjhijhjhijhjhjhijhjhjhijhjhijhjhjhijhjhijhjhjhijhjhijhjhjhijhjhjhijhjh",
+  "2-common-15-aaaaaahiiiiiiiiiiiiiiiiiiiiiiiiijhjhjhjhjhjhjhjhjhjhijhjhjqqqqqqqqqqqqqkiiiiiiiiiiiiiiiiiiiiiiiiiiiiiiiiiiiiiiiiiiiiiiiiiiiiiiiqqqqqqqaaaaaaaaaaaaaaqqqqmhqqqqqqqqqqqqqqqqqoiiiiiiiiiiiiiiiiiiiiiiiiiiiiiiiiiiiiiiiiiiiiiiiiiiiiihijhijhijhijhijhjhijhjhjhijhjhjhijhjhjhjhijhjhjhijhjhjhijhjhjhijhqqqqqqqqqqqqjiiiiiiiiiiiiiiiiiiiiiiiiiiiqqkaafiiiiiiaaaaaaaaaaaacffffffffqqqoeeeeeeeeeeeeeeeeeeeeaaaaaaaaaaaaaaaaaaaafiiiiiiiiiiiiiiiiiiiiiiiiiiiiiiiijhjhjhjhjhjhjhjhqqqqqqqqqqqqqqpiiiiiiiiiiiiiiiiiijhijhjhjhjhijhjhjhjhijhjhjhijhjhjhjhijhjhjhijhjhjhjhijhjhjhijhjaaaaaaaaaaaaagiiiiiiiiiiiiiiiiiiiiiiiiiiiiiiiiiiiiiiiiiiiiiiiiiiihjhjhjhjhjhjhjhjhjhjhjhjhjhjhjqqqqqqqqqqqqqqqqqqqqqqoiiiiiiiiiiiiiiiiiiiiiiiiiiiiiiiiiiiiiiiidlllllllllllllllllllllllaaaaaaaaafiiiiiiiiiiiiiiiiiiiiiiiiiiiiiiiiiiiiiiiiiiiiiiaagnnnnnnnnnnnnnnnnnnnnnnaaaaaaaaaaaaaafhgaaaaaaaaaaaaaaaaqqqqqqqqqqq",
+  "2-frost-20-iiiiiiiiiiiiiiiiiiiiiiiiiiiiiiiiiiiiiiiiiiiiiiiiiiiiiiiiiiaaaaaagiiiiiiiiiiiiiiiiiiiiiiiiiiiiiiiiiiiiiiihjihjhjhjhaaaaaaaaaaaaaaaabiiiiiiiiiiiiiiiqqqaaahiiiiiiiiiiiiiiiiiiiiiiiiiiiiiiiiiihjhjhjhjhjhijhjhjhjhjhjhjhjhaaaaaaaaaciiiiiiiiiiiiiiiiiiihjhjhjihjhjhjihjhjhjihjhjhjihjhjihjhjhjihjhjaaaaaahiiiiiiiiiiaaaaaaqjiiiiiiiiiiijhjihjhjhjhjihjhjhjihjhjhjhjihjhjhjhjihjhjhjhjihjhjhjhjihjhaaaaaaeiiiiijhjhaaaaaaaaaaaaagiiiiiiiiiiiiiiiaahhjjijjkkknoccccccccccccccccccccccccccccccccccccccaaaaaaaaaaaaaaaaaiiiiiiiiiiiiiiiiiiiiiiiincccccccejocccccccccqqqqqqqqqqqqqqqqqqmblllllafnnnnnnnnnnnnnnnnnnaaaaaaaaaaaaaaaaaaaadiiiiiiiijihjhjihjhjqqqgfeeeeeeeeeaaaaaacccccccccccccccccccccccaaaaaaaqccccccaaaaaaaagiiiiiiiiiiiiiiiiiiiiiiiiiiiiiiiiijhjhjhjihjaaaaaaaaaaaaaaeiiiiiiiiiiiiiiiiiiiiiiiiiiiiiiiiiiiiiiiiiiiiiiiiiiiiiiiiiiijhjhjhjhjhijhjhjhjhjhjhjaaaaaaaaaaaagiiiiiiiiiiiiiiiiiiiiiiiiiiiiiihjhjhjhijhjhjhijhjhjhijhjhjhijhjhjhijhjhjhijhjhjhijhjhjhijhjhjhjhijhjhjhijhjhijhjhijhjhjhijhjhjhijhjhjhijhjhjhijhjhjhijhjhjhijhjhjhijhjhjhijhjhj",
+  "2-moon-1-aaaiiiiiiiiiiiiiiiiiiiiiiiiiiiiiiiiiiiiiiiiiiiiiiiiiiiiiiiiiiiiiiiiiiiiiiiiiiiiiiiiiiiiiiiiiiihjhjhijhqqqqqqqqqqqqqqqqqqqqiiiiiiiiiiiiiiiiiiiiiiqqfaciiiiiiiiiiiqqmkjjjjjffffflllllllllllaaaaaaafiijhjhjhjhjhjhjhjiaaaalllllllllffaaaceeeeeeeeeeeeeqqqqqqqqqqqqqqqeeeqqqqqqqqqqqqqqqqaaaaaaqqqqqqqqqliiiiaaaaaaaaaaaaaqqqqqoiiiiiiiiiiiiiiiiihjhjhjhjhjhjhjhjhjhjhjhjhjhjhjhjhjhijhjhjhjhjhjhjhjhjhjhjhjhjhjhjhjhjhijhjhjhjhjhjhqqqqqqqqqqqqqqqqqqqqniiiiiiiiiiiiiiiiiqqqqqqqqqqqqqqqqqqqqqaaaaaaaaaaaaaaaaaaaaaafiiiiiiiiiiiiiiiiiiiiiiiiiiiiiiiqqqqqqqqqqqqqqqqqqqqqqqqqqqqqqqqqqqqqqqqqqqqqiiiijhjhjhjhjhjihjhjhjhjhjhjhjhjihjhjhjhjhjhjhjhjihjhjhjhjhjhjhjhjihjhjhjihqqqqqqqqqqqqqqqqqqqqqqqqqqqqqqqqqqqqqqqqqqqqqijhjhjhjhjhjihjhjhjhjhjhjhjhjihjhjhjhjaaaaaaaaaaaaaaaaaaaaeiiiiiiiiiiiiiiiiiiiiiiiiiiiiiiiiiiiiiiiiiiiiiiiiiiiiiiiiiiiaaaaabmmmmmmmmmmmmmmmgiiiiiiiiiiiihjhjhjhijhjhjhjhjhijaaaaaaaaaaaaaciihjihjhjihjhjhjihjhjhjihjhjhjihjhjihjhjhjihjhjhjihjhjhjihjhjhjihjhjihjhjhjihjhjhjihjhjhjihjhjaaaaaaaaaaaaaaaaaaahiiiiiiiiiiiiiiiiiiiiiiiiiiiiiiiiiiiiiiiiiiiiiiiiiiiiiiiiiiiiiiiiiiiiiiiiiiiiiiiiiiiiiiiiiiiiiiiiiiiiiihjhjhjhjhjhjhjhjhjhjhjaaaaaaaaaaaaaaaaaaafiiiiiiiiiiiiiiiiiiiiiiiiiiiiiiiiiiiiiiiiiiqfeeeemmmmmmmmmmmmnoooooooooooooccccconnnnnnnnnnnnnnnnnnnnnnnnnnnnqqqqqqqqqqaajnnnnnnnnnnnnnnnnnnnnnnaaaaaaaahiiiiiiiiiiiiiiiiiiiiiiihjhjhijhjhijhaaaaaaaaaqqqqqqqqqqoiiiiiiiiiiiiiiiiiiiiiiiiihijhjhijhjhijh",
+]
+
+// The first escape from Conker Common. In its deal Dash copies, Domino runs straight, Fifi aims
+// ahead and Biscuit cuts off.
 pub fn sample() -> Run {
   share.decode(first[2]) else panic("an old link no longer opens")
 }

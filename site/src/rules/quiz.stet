@@ -1,6 +1,7 @@
 // Naming the habits after an escape.
 import ./geometry { Point }
 import ./habits
+import ./run { Frame }
 import ./runners { Breed, Dog, Field, Habit }
 
 // There's a guess for each breed, in the breeds' order.
@@ -54,10 +55,10 @@ pub fn Quiz.answer(self, dog: Dog) -> Habit? {
   if @is_checked { dog.secret_habit() } else { none }
 }
 
-pub fn Quiz.aim(self, dog: Dog, field: Field, exit: Point) -> Point? {
+pub fn Quiz.aim(self, dog: Dog, frame: Frame) -> Point? {
   claim (result is not none) == @is_checked
 
-  if @is_checked { habits.aim(dog, field, exit) } else { none }
+  if @is_checked { habits.aim(dog, frame.field, frame.exit, frame.edition) } else { none }
 }
 
 pub fn Quiz.score(self, field: Field) -> Int {

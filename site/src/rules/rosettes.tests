@@ -1,14 +1,13 @@
 import ./links
-import ./players
 
 fn earned(run: Run, quiz: Quiz) -> List<Rosette> {
   Rosette.all.filter(rosette => rosette.is_earned(run, quiz))
 }
 
 test "a spiral earns its rosette only with an escape" {
-  var run = Run(:common, 3)
-  while not run.has_spiraled() { run.step(players.swerving(run.chase)) }
-  expect earned(run, Quiz()) == []
+  var run = Run(:common, 3, edition: :first)
+  for frame in links.sample().frames[1..700] { run.step(frame.field.fox.heading) }
+  expect run.has_spiraled() and earned(run, Quiz()) == []
   expect earned(links.sample(), Quiz()) == [:escape, :spiral]
 }
 

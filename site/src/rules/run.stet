@@ -2,14 +2,14 @@
 import ./attention
 import ./chase { Chase }
 import ./geometry { Heading, Point }
-import ./habits { Deal }
+import ./habits { Deal, Edition }
 import ./park { Park }
 import ./runners { Breed, Field, Runner, ticks_per_second }
 
 // A spiral is when no dog is chasing the fox, and it counts once it has lasted this long.
 pub const spiral_goal = 3 * ticks_per_second
 
-pub data Frame { field: Field, exit: Point }
+pub data Frame { field: Field, exit: Point, edition: Edition }
 
 // It's a brush if the fox turned its own chaser onto another dog.
 pub data Switch { tick: Size, breed: Breed, target: Runner, position: Point, is_brush: Bool }
@@ -40,14 +40,17 @@ spec fn is_fair(before: Field, after: Field) -> Bool {
   }
 }
 
-pub fn Run.new(place: Park, deal: Deal) -> Run {
+pub fn Run.new(place: Park, deal: Deal, edition: Edition = habits.latest) -> Run {
   claim result.deal == deal and result.chase.park == place and result.chase.ticks == 0
+  claim result.chase.edition == edition
 
-  chase = Chase(place, deal)
+  chase = Chase(place, deal, edition: edition)
   Run { deal, chase, frames: [frame_of(chase)] }
 }
 
-fn frame_of(chase: Chase) -> Frame { Frame { field: chase.field, exit: chase.exit().center } }
+fn frame_of(chase: Chase) -> Frame {
+  Frame { field: chase.field, exit: chase.exit().center, edition: chase.edition }
+}
 
 pub fn Run.step(edit self, steering: Heading?) {
   claim never panics

@@ -1,6 +1,6 @@
 // An escape as text for a link. A chase always plays out the same way, so the text needs only the
-// park, the deal and a letter for each of the fox's turns.
-import ./habits { Deal }
+// edition of the rules, the park, the deal and a letter for each of the fox's turns.
+import ./habits { Deal, Edition }
 import ./park { Park }
 import ./run { Run }
 import ./runners { fox_turn_limit }
@@ -10,8 +10,13 @@ const letters = "abcdefghijklmnopq"
 
 expect letters.size == 2 * fox_turn_limit + 1
 
+table prefix(edition: Edition) -> Str {
+  :first  => ""
+  :second => "2-"
+}
+
 pub fn encode(escape: Run) -> Text {
-  var code = "{escape.chase.park.name}-{escape.deal}-"
+  var code = "{prefix(escape.chase.edition)}{escape.chase.park.name}-{escape.deal}-"
   for i in 1..escape.frames.size {
     turn = escape.frames[i].field.fox.heading - escape.frames[i - 1].field.fox.heading
     code.push_char(Char(letters[(turn + fox_turn_limit).floor_mod(360)]))
@@ -24,8 +29,9 @@ pub fn encode(escape: Run) -> Text {
 pub fn decode(code: Str) -> Run? {
   claim if result is some(escape) { escape.chase.outcome == :escaped }
 
-  [place, deal, turns] = code.split('-').list() else return none
-  var run = Run(try Park.from_name(place), try Deal.of(try deal.to_int()))
+  edition = try Edition.all.last_where(edition => code.starts_with(prefix(edition)))
+  [place, deal, turns] = (try code.strip_prefix(prefix(edition))).split('-').list() else return none
+  var run = Run(try Park.from_name(place), try Deal.of(try deal.to_int()), edition: edition)
   for letter in turns.bytes {
     if run.chase.outcome is not none { return none }
     turn = (try letters.find(letter)) - fox_turn_limit

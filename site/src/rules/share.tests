@@ -11,7 +11,9 @@ test "a code that's been cut short, added to or damaged is refused" {
   expect decode(code) is not none
   expect decode(code.first_bytes(code.size - 1)) is none
   expect decode("{code}i") is none
-  for (good, bad) in [("green", "beach"), ("-3-", "-24-"), ("-3-", "--"), ("i", "é")] {
+  for (good, bad) in [
+    ("2-", "3-"), ("green", "beach"), ("-3-", "-24-"), ("-3-", "--"), ("i", "é"),
+  ] {
     expect decode(code.replace(good, bad)) is none
   }
 }
@@ -28,4 +30,11 @@ fn fingerprint(code: Str) -> Int? {
 test "a link that's been given out still draws the same curves" {
   expect links.first.filter_map(fingerprint)
     == [672_788_195, 902_941_955, 1_012_033_795, 1_028_855_424, 1_153_722_722]
+  expect links.second.filter_map(fingerprint)
+    == [576_694_526, 796_712_744, 1_161_361_207, 986_915_335, 1_728_212_617]
+}
+
+test "a link that's opened and copied again stays in its own edition" {
+  code = each(links.first + links.second)
+  expect decode(code).map(escape => encode(escape)) == code
 }

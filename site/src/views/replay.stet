@@ -32,7 +32,7 @@ view Evidence(dog: Dog, frame: Frame, quiz: Quiz) {
 
   <path class="to-target" d={picture.line_through([here, frame.field.body(dog.target).position])}/>
   <path class="nose" d={picture.line_through([here, here.moved(dog.body.heading, nose_line)])}/>
-  if quiz.aim(dog, frame.field, frame.exit) is some(aim) {
+  if quiz.aim(dog, frame) is some(aim) {
     <g class="aim" transform={picture.at(aim)}>
       <circle r="9"/>
       <path d="M -14 0 H 14 M 0 -14 V 14"/>

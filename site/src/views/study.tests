@@ -184,6 +184,8 @@ test "a whole round: escape by the keys, read the habits off the drawing, and wi
   expect route[0] == helpers.point_of(400.0, 320.0)
   expect route[route.size - 1].is_within(3900, helpers.point_of(925.0, 320.0))
   expect tab.is_visible("Puppy Green, 1 rosette")
+  tab.click("Copy link")
+  expect (tab.copied() else "").contains("/?escape=2-green-")
 
   name_habits(tab, deduce_habits(tab))
   tab.click("Check my answers")
