@@ -384,3 +384,20 @@ test "saved rosettes that can't be read leave the game playable" {
   tab.reload()
   expect tab.is_visible("Run!") and tab.is_visible("Puppy Green, 0 rosettes")
 }
+
+// Whether all of an element is inside a window of this size, to within half a pixel.
+fn is_in_view(tab: BrowserTab, selector: Str, width: Int, height: Int) -> Bool {
+  box = tab.bounding_box(css(selector))
+  box.x >= -0.5
+    and box.x + box.width <= F64(width) + 0.5
+    and box.y >= -0.5
+    and box.y + box.height <= F64(height) + 0.5
+}
+
+test "the way out is in view in half of a laptop's screen" {
+  tab = muted_tab()
+  tab.resize(640, 720)
+  tab.click("Run!")
+  wait(1s)
+  expect is_in_view(tab, ".gate:nth-of-type(5)", 640, 720)
+}
