@@ -37,6 +37,9 @@ main { display: grid; grid-template-columns: minmax(0, 1fr) 320px; gap: 20px; }
 
 .board { position: relative; overflow: hidden; border-radius: 16px; box-shadow: 0 3px 14px rgb(70 50 10 / 0.22); }
 
+/* Nobody can scroll during a chase, so the park and the bar above it always fit in the window. */
+.stage > .board { max-width: calc((100dvh - 50px) * var(--shape, 3 / 2)); margin-inline: auto; }
+
 @media (max-width: 1019px) {
   .page { max-width: max(480px, (100dvh - 50px) * 1.5); padding: 0 10px 16px; }
   .page > header { flex-wrap: wrap; gap: 0 4px; padding-top: 4px; }
@@ -47,7 +50,7 @@ main { display: grid; grid-template-columns: minmax(0, 1fr) 320px; gap: 20px; }
 
 /* On an upright phone the park is turned to fill the screen. controls.stet has the same query. */
 @media (max-width: 640px) and (orientation: portrait) {
-  .board { aspect-ratio: 2 / 3; }
+  .board { --shape: 2 / 3; aspect-ratio: var(--shape); }
   .page .board > svg { position: absolute; inset: 50% auto auto 50%; width: 150%; max-width: none; translate: -50% -50%; rotate: 90deg; }
   .board text { rotate: -90deg; }
   .bar { flex-wrap: wrap; gap: 0 10px; height: auto; min-height: 40px; font-size: 0.8rem; }
