@@ -286,3 +286,21 @@ test "an escape wins in its own park, and keeps what another tab has won meanwhi
   tab.click("Deal again here")
   expect tab.is_visible("Run!") and tab.texts(css("#play .bar h2")) == ["Blossom Walk"]
 }
+
+fn escaped_tab() -> BrowserTab {
+  tab = running_tab()
+  escape_from(tab, :green)
+  expect tab.is_visible("Escaped from Puppy Green")
+  tab
+}
+
+test "after a reload the drawing is still there, and naming its habits still wins a rosette" {
+  set_time_limit(300s)
+  tab = escaped_tab()
+  habits = deduce_habits(tab)
+  tab.reload()
+  expect tab.is_visible("Escaped from Puppy Green")
+  name_habits(tab, habits)
+  tab.click("Check my answers")
+  expect tab.count(css("nav .ribbon-insight.won")) == 1
+}
