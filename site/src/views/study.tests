@@ -1,10 +1,11 @@
+import random
 import test_tabs { BrowserTab, css, open_tab, wait }
 import ../helpers { drawn, numbers, play, points, running_tab }
 import ../rules/links { sample }
 import ../rules/park { Park }
 import ../rules/players { finished }
 import ../rules/run { Run }
-import ../rules/runners { Body, Breed }
+import ../rules/runners { Body, Breed, Habit }
 import ../rules/share
 import ../words
 
@@ -303,4 +304,49 @@ test "after a reload the drawing is still there, and naming its habits still win
   name_habits(tab, habits)
   tab.click("Check my answers")
   expect tab.count(css("nav .ribbon-insight.won")) == 1
+}
+
+// All that an escape's screen holds: its words, the guesses, the rosettes and the curves.
+fn holdings(tab: BrowserTab) -> List<Text> {
+  guesses = Breed.all.flat_map(
+    breed => tab.texts(css(".{breed.name} .choices [aria-pressed=true]"))
+      .map(habit => "{breed.name}: {habit}")
+  )
+  curves = Breed.all.filter_map(breed => tab.attribute(css(".{breed.name} .curve"), "d"))
+  guesses + curves + [tab.screen()]
+}
+
+fn expect_kept(tab: BrowserTab, way_out: Int) {
+  before = holdings(tab)
+  match way_out {
+    0 => tab.reload()
+    1 => {
+      tab.visit("/?escape=damaged")
+      tab.back()
+    }
+    else => {
+      tab.visit("/?escape={share.encode(sample())}")
+      name_habits(tab, ["Copies", "Runs straight", "Aims ahead", "Cuts off"])
+      tab.click("Check my answers")
+      tab.back()
+    }
+  }
+
+  expect holdings(tab) == before
+}
+
+test "however far the naming has got, leaving the page and coming back changes nothing" {
+  set_time_limit(300s)
+  tab = escaped_tab()
+  var rng = random.new(1)
+  for step in 0..12 {
+    expect_kept(tab, step % 3)
+    (breed, habit) = (Breed.all[rng.below(4)], Habit.all[rng.below(4)])
+    tab.click("{breed.dog_name}: {words.habit_name(habit)}")
+  }
+
+  name_habits(tab, ["Copies", "Runs straight", "Aims ahead", "Cuts off"])
+  for way_out in 0..3 { expect_kept(tab, way_out) }
+  tab.click("Check my answers")
+  for way_out in 0..3 { expect_kept(tab, way_out) }
 }
