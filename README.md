@@ -4,7 +4,7 @@ You're a fox with a stolen ball, and four dogs want it back. One runs straight a
 
 Take the gates in order, and get out within a minute. Steer with the pointer, a finger, the arrow keys or W, A, S and D. P pauses, M mutes and ? opens the help. **Swerve across the red fan in front of a dog,** and it goes after another dog. Do that to all four, and they spiral.
 
-An escape leaves a drawing of the pursuit curves. Trace a dog or replay the chase, and then name each habit. You can save the drawing as an SVG file, or copy a link on which a friend can try to name them. There are five parks, with faster dogs in each, and three rosettes to win in every park, which are kept in the browser.
+An escape leaves a drawing of the pursuit curves. Trace a dog or replay the chase, and then name each habit. You can save the drawing as an SVG file, or copy a link on which a friend can try to name them. The tab keeps your escape and your answers through a reload, until you start another round or close it. There are five parks, with faster dogs in each, and three rosettes to win in every park, which are kept in the browser.
 
 It's HTML and SVG, written in Stet. Stet's pages are experimental, and this one has been tried only in Chromium.
 
@@ -54,7 +54,9 @@ It's also proved that no habit is named for two dogs, that guesses can be checke
 - Counting brushes, timing a spiral, that a link brings back the same escape, and that ten links from the two editions still draw the same curves.
 - That new rounds bring all 24 deals and trying again keeps the deal, and that the page's text is the same for every deal, as a chase starts and while the habits are being named.
 - The clock: the countdown, pausing, slow motion and stalls.
+- That your own escape and answers are the same after a reload, or after a visit to a friend's link. Answers to a friend's link aren't kept.
 - That a rosette goes to the right park, isn't won from a link, and doesn't wipe out another tab's.
+- That the whole park is in view during a chase, in 80 shapes of window.
 - What the page shows and does, including the keys, each ending's card, and where the gates, hedges and fans are drawn. One test escapes by the keys, works out the habits from the drawn curves alone, and names them.
 
 ### Not checked

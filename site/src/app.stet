@@ -50,8 +50,8 @@ fn press_key(event: KeyEvent) {
   }
 }
 
-task open_link {
-  code = router.query("escape") else return
+task open_escape {
+  code = router.query("escape") else return game.restore_escape()
   match share.decode(code) {
     some(escape) => game.show(escape)
     none =>

@@ -1,4 +1,5 @@
 // The round that's being played, and the clock that drives it.
+import json { Json }
 import router
 import storage
 import ./controls
@@ -9,6 +10,7 @@ import ./rules/quiz { Quiz }
 import ./rules/rosettes { Cabinet, Rosette }
 import ./rules/run { Run }
 import ./rules/runners { Breed, Field, Habit, ticks_per_second }
+import ./rules/share
 import ./sound
 
 // Time slows down while a chaser is this close, to give the player a chance to swerve.
@@ -19,6 +21,13 @@ pub type Phase = ready | running | paused | lost | escaped
 
 live saved = storage.slot("rosettes", Cabinet())
 pub live cabinet = @saved.value
+
+// The player's own escape, and how far they've got with naming its habits. This tab keeps it until
+// the next round, so that a reload neither loses it nor gives a second try at the answers.
+data KeptEscape { code: Text, guesses: List<Habit?>, is_checked: Bool }
+KeptEscape is Json
+
+live kept = storage.slot<KeptEscape?>("escape", none, area: :session)
 
 pub var phase = Phase.ready
 pub var run = Run(@cabinet.next_park(), random_deal())
@@ -35,8 +44,14 @@ pub fn new_round(place: Park) {
   @run = Run(place, random_deal())
   @quiz = Quiz()
   @phase = :ready
-  if router.query("escape") is not none { router.replace("/") }
   @is_from_link = false
+  clear_address()
+  if @kept.value is not none { @kept.set(none) }
+}
+
+// A reload would open the link again, and not what the player has gone on to.
+fn clear_address() {
+  if router.query("escape") is not none { router.replace("/") }
 }
 
 // This starts the chase, or resumes it.
@@ -68,10 +83,32 @@ pub fn show(take escape: Run) {
   @phase = :escaped
 }
 
-pub fn guess(breed: Breed, habit: Habit) { @quiz.choose(breed, habit) }
+fn keep_escape() {
+  if @is_from_link { return }
+  clear_address()
+  guesses = Breed.all.map(breed => @quiz.guess(breed))
+  @kept.set(KeptEscape { code: share.encode(@run), guesses, is_checked: @quiz.is_checked })
+}
+
+pub fn restore_escape() {
+  escape = @kept.value else return
+  @run = share.decode(escape.code) else return
+  @phase = :escaped
+  for breed in Breed.all {
+    if escape.guesses.get(Int(breed)) is some(some(habit)) { @quiz.choose(breed, habit) }
+  }
+
+  if escape.is_checked { check_guesses() }
+}
+
+pub fn guess(breed: Breed, habit: Habit) {
+  @quiz.choose(breed, habit)
+  keep_escape()
+}
 
 pub fn check_guesses() {
   @quiz.check()
+  keep_escape()
   award_rosettes()
 }
 
@@ -106,6 +143,7 @@ task play {
 
   award_rosettes()
   @phase = if @run.chase.outcome == :escaped { :escaped } else { :lost }
+  if @phase == :escaped { keep_escape() }
   sound.finish(@phase == :escaped)
 }
 

@@ -1,4 +1,5 @@
 // The fox and the dogs, and the only ways in which they move.
+import json { Json }
 import ./geometry { Angle, Heading, Length, Point, angle_between, turn_toward }
 import ./park { Pace }
 
@@ -23,6 +24,7 @@ claim every i in 1..Breed.all.size {
 }
 
 pub type Habit = straight | lead | cut_off | mimic
+pub Habit is Json
 
 pub type Runner = fox | dog(Breed)
 

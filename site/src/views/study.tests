@@ -350,3 +350,25 @@ test "however far the naming has got, leaving the page and coming back changes n
   tab.click("Check my answers")
   for way_out in 0..3 { expect_kept(tab, way_out) }
 }
+
+test "an escape that follows a damaged link is kept too, until the next round" {
+  set_time_limit(300s)
+  tab = helpers.muted_tab()
+  tab.visit("/?escape=damaged")
+  tab.click("Run!")
+  wait(1500ms)
+  escape_from(tab, :green)
+  tab.reload()
+  expect tab.is_visible("Escaped from Puppy Green")
+  tab.click("Frost Gardens, 0 rosettes")
+  tab.click("Leave")
+  tab.reload()
+  expect tab.is_visible("Run!")
+}
+
+test "a kept escape that can't be read leaves the game playable" {
+  tab = open_tab("/")
+  tab.store(:session, "escape", each("\{", `{"code":"green-3-i","guesses":[],"is_checked":true}`))
+  tab.reload()
+  expect tab.is_visible("Run!")
+}
