@@ -42,9 +42,11 @@ These hold of every tick, in every park, however the fox is steered (`Chase` and
 
 It's also proved that no habit is named for two dogs, that guesses can be checked exactly when there are four and can't be changed afterward, and that the score counts the right ones. Each rosette is earned exactly by its rule, adding one neither loses nor adds another, and a link opens nothing but an escape.
 
-**The secret.** The quiz is proved to give no habit, aim or score until it's checked. The compiler refuses any view, handler or task that reads a dog's habit in another way, or looks up what a deal holds (the claims in site/src/app.stet). The deal's number isn't hidden, though. It's in a shared link, so someone who has read the source can work out the answers from that.
+**The secret.** The quiz is proved to give no habit, aim or score until it's checked. The compiler refuses any view, handler or task that asks a dog for its habit in another way, makes up a dog to compare it with, or looks up what a deal holds (the claims in site/src/app.stet). It doesn't stop code from showing the deal's number, from comparing whole chases, or from checking a full set of guesses before the player asks.
 
-**Where the proofs stop.** The claims share their geometry with the code, so they take on trust the distance between two points, which way a heading points, and what's ahead of a dog or a gate. They count in ticks, and it's the page that runs 40 of those in a second. They say nothing of what's drawn, or of when the page deals, steps or awards. Outside a tick, they're about calls that return, and don't rule out a panic.
+The secret isn't safe from a player who wants to cheat. A link holds the deal's number, and the same number always has the same answers. A player can also open their own link in another tab, see the answers there, and come back to win Insight.
+
+**Where the proofs stop.** The claims share their geometry with the code, so they take on trust the distance between two points, which way a heading points, that a stride is as long as was asked (it's proved to be no longer), where the fence and the bushes are, and what's ahead of a dog or a gate. They count in ticks, and it's the page that runs 40 of those in a second. They say nothing of what's drawn, or of when the page deals, steps or awards. Outside a tick, they're about calls that return, and don't rule out a panic.
 
 ### Only tested
 

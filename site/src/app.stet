@@ -18,11 +18,14 @@ import ./views/parks { ParkPicker }
 import ./views/stage { Stage }
 import ./views/study { Study }
 
-// The habits are secret. Apart from the chase itself, no view, handler or task can read them except
-// through the quiz, which gives nothing away until the player has had it checked.
+// The habits are secret. Apart from the chase itself, no view, handler or task can ask for one
+// except through the quiz, which gives nothing away until the player has had it checked.
 claim never uses Dog.secret_habit except [Chase.step, Quiz.answer, Quiz.aim]
 claim never uses habits.dealt except [Chase.new]
 claim never uses Quiz.check except [game.check_guesses]
+
+// Nor can they make up a dog with a known habit, to see whether it equals a real one.
+claim never uses Dog.new except [Chase.new]
 
 type Shortcut = pause | mute | help
 
