@@ -59,11 +59,11 @@ The secret isn't safe from a player who wants to cheat. A link holds the deal's 
 - That your own escape and answers are the same after a reload, or after a visit to a friend's link. Answers to a friend's link aren't kept.
 - That a rosette goes to the right park, isn't won from a link, and doesn't wipe out another tab's.
 - That the whole park is in view during a chase, in 80 shapes of window.
-- What the page shows and does, including the keys, each ending's card, and where the gates, hedges and fans are drawn. One test escapes by the keys, works out the habits from the drawn curves alone, and names them.
+- What the page shows and does, including the keys, the word at a switch, each ending's card, and where the gates, hedges and fans are drawn. One test escapes by the keys, works out the habits from the drawn curves alone, and names them.
 
 ### Not checked
 
-The sounds are played in a test, but nothing listens to them, or to the mute. Nothing tests the pause when the window loses the focus but stays in view, the notice for a link that couldn't be copied, or the words "You!" and "Woof!" at a switch. No rule above relies on a check at run time.
+The sounds are played in a test, but nothing listens to them, or to the mute. Nothing tests the pause when the window loses the focus but stays in view, or the notice for a link that couldn't be copied. No rule above relies on a check at run time.
 
 ## The code
 

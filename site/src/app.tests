@@ -420,3 +420,27 @@ test "in a window of any shape, a chase has the whole park and its clock in view
     }
   }
 }
+
+test "a dog that turns on the fox calls out You!, and one that's drawn off calls out Woof!" {
+  set_time_limit(300s)
+  var tab = running_tab(), heard = Set<Text>()
+  for step in 0..2000 {
+    if heard.size == 3 { break }
+    if tab.count(css(".stage.moving")) == 0 {
+      tab = open_tab("/", browser: "player {step}")
+      tab.set_frame_rate(20)
+      tab.click("Mute")
+      tab.click("Run!")
+      wait(1500ms)
+    }
+
+    helpers.play(tab, :green, 1)
+    for breed in Breed.all {
+      word = tab.texts(css(".callout.{breed.name}")).last() else continue
+      expect (word == "You!") == (tab.texts(css(".{breed.name} .chasing")) == ["Chasing you"])
+      heard.add(word)
+    }
+  }
+
+  expect heard.has("Brush!") and heard.has("You!") and heard.has("Woof!")
+}
