@@ -13,6 +13,12 @@ It's HTML and SVG, written in Stet. Stet's pages are experimental, and this one 
     stet prove
     stet release        # writes site/dist, to be served at the top of a site
 
+## Open questions
+
+- **Should a link be offered before the habits are named?** It is, so a player can open their own link in another tab, see the answers there, and come back to win Insight. Offering it only afterward would stop that, but nobody could then share an escape that they hadn't solved.
+- **Should the way out count from either side?** It does, like every gate, so a fox that comes along the fence can escape while heading back into the park.
+- **Should a new round always have a different deal?** It's dealt at random, so one in 24 repeats the last. Ruling that out would tell the player one deal that it can't be.
+
 ## How the brief was read
 
 - **"Another runner"** is anyone but the dog itself, so it includes the fox that the dog is chasing. That brush turns the dog onto the closest dog. Any other runner that crosses becomes its target. If the fox crosses at the same moment as a dog, it's the fox that counts.
@@ -20,7 +26,7 @@ It's HTML and SVG, written in Stet. Stet's pages are experimental, and this one 
 - **"The exit"** is the next gate that the fox has to take.
 - **"Copies"** means that it takes the closest runner's heading, while leaning a little toward its own target.
 
-Hedges slow everyone, the dogs set off two seconds apart, and time slows while a chaser is close. A stall between frames counts as a tenth of a second at most. Each new round is dealt at random, so one in 24 repeats the last by chance, and trying again after a loss keeps the same deal. An escape that's opened from a link wins no rosettes.
+Hedges slow everyone, the dogs set off two seconds apart, and time slows while a chaser is close. A stall between frames counts as a tenth of a second at most. Trying again after a loss keeps the same deal. Choosing a park ends a chase without asking. An escape that's opened from a link wins no rosettes.
 
 A link holds the fox's turns and not the curves, so it's played again by the edition of the rules that it was made with, and a change to how anyone moves needs a new edition (site/src/rules/habits.stet). New rounds go by the second. In a link from the first, the dog that runs straight keeps its aim 20 pixels off the fence, as the other three always do.
 
@@ -44,7 +50,7 @@ It's also proved that no habit is named for two dogs, that guesses can be checke
 
 **The secret.** The quiz is proved to give no habit, aim or score until it's checked. The compiler refuses any view, handler or task that asks a dog for its habit in another way, makes up a dog to compare it with, or looks up what a deal holds (the claims in site/src/app.stet). It doesn't stop code from showing the deal's number, from comparing whole chases, or from checking a full set of guesses before the player asks.
 
-The secret isn't safe from a player who wants to cheat. A link holds the deal's number, and the same number always has the same answers. A player can also open their own link in another tab, see the answers there, and come back to win Insight.
+The secret isn't safe from a player who wants to cheat. A link holds the deal's number, and the same number always has the same answers.
 
 **Where the proofs stop.** The claims share their geometry with the code, so they take on trust the distance between two points, which way a heading points, that a stride is as long as was asked (it's proved to be no longer), where the fence and the bushes are, and what's ahead of a dog or a gate. They count in ticks, and it's the page that runs 40 of those in a second. They say nothing of what's drawn, or of when the page deals, steps or awards. Outside a tick, they're about calls that return, and don't rule out a panic.
 
@@ -54,7 +60,7 @@ The secret isn't safe from a player who wants to cheat. A link holds the deal's 
 - Where the other three habits aim, and that no two deals are alike.
 - That every park can be escaped with every deal, by an automatic player.
 - Counting brushes, timing a spiral, that a link brings back the same escape, and that ten links from the two editions still draw the same curves.
-- That new rounds bring all 24 deals and trying again keeps the deal, and that the page's text is the same for every deal, as a chase starts and while the habits are being named.
+- That new rounds go by the second edition and bring all 24 deals, that trying again keeps the deal, and that the page's text is the same for every deal, as a chase starts and while the habits are being named.
 - The clock: the countdown, pausing, slow motion and stalls.
 - That your own escape and answers are the same after a reload, or after a visit to a friend's link. Answers to a friend's link aren't kept.
 - That a rosette goes to the right park, isn't won from a link, and doesn't wipe out another tab's.
