@@ -13,20 +13,28 @@ It's HTML and SVG, written in Stet. Stet's pages are experimental, and this one 
     stet prove
     stet release        # writes site/dist, to be served at the top of a site
 
-## Open questions
+## Studying and calling
 
-- **Should a link be offered before the habits are named?** It is, so a player can open their own link in another tab, see the answers there, and come back to win Insight. Offering it only afterward would stop that, but nobody could then share an escape that they hadn't solved.
-- **Should the way out count from either side?** It does, like every gate, so a fox that comes along the fence can escape while heading back into the park.
-- **Should a new round always have a different deal?** It's dealt at random, so one in 24 repeats the last. Ruling that out would tell the player one deal that it can't be.
+- **Studying.** "Study the tracks", on the pause and loss cards, shows the try so far as an escape is shown, with no saving or link. The clock stays stopped. You can try again from there, or keep running if you'd only paused.
+- **Guesses** are free, and can be changed. In a replay before the answers are checked, a traced dog shows where it would aim if its guess were true.
+- **Calls.** While you're studying, and not after an escape, "Call it" says what's at stake, and commits a dog's guess if you agree. Each dog can be called once in a deal, and a call can't be taken back.
+- **A right call outfoxes the dog.** Its habit stays its guess, and can't go to another dog. From the next tick, the fox can't draw it back once it's chasing another dog. Other dogs still draw it, and while it's chasing the fox it's brushed and takes the ball as usual. Its aim is drawn in the chase, and all through a replay, where it's marked as outfoxed from the moment of the call.
+- **A wrong call** clears the guess, rules that habit out for that dog, and loses Insight for the deal. The dog chases as before.
+- **Trying again** keeps the guesses and calls, and so does an escape. A new deal clears them. A reload keeps them with an escape, and before one it deals again.
+- **A link** draws the chase that was run, whenever its calls were made, and shows none of the guesses or calls.
+
+Until the answers are checked, the page tells nothing of the deal beyond whether each call was right.
 
 ## How the brief was read
 
-- **"Another runner"** is anyone but the dog itself, so it includes the fox that the dog is chasing. That brush turns the dog onto the closest dog. Any other runner that crosses becomes its target. If the fox crosses at the same moment as a dog, it's the fox that counts.
+- **"Another runner"** is anyone but the dog itself, so it includes the fox that the dog is chasing. That brush turns the dog onto the closest dog. Any other runner that crosses becomes its target. If the fox crosses at the same moment as a dog, it's the fox that counts, unless an outfoxed dog is ignoring it.
 - **"Crosses close in front"** means moving through the dog's fan, a quarter circle with a radius of 64 pixels, at 55° to 125° to the way that the dog faces. After a switch, the dog does a double take for ¾ of a second, in which it can't switch again or take the ball.
 - **"The exit"** is the next gate that the fox has to take.
 - **"Copies"** means that it takes the closest runner's heading, while leaning a little toward its own target.
 
 Hedges slow everyone, the dogs set off two seconds apart, and time slows while a chaser is close. A stall between frames counts as a tenth of a second at most. Trying again after a loss keeps the same deal. Choosing a park ends a chase without asking. An escape that's opened from a link wins no rosettes.
+
+The owner has settled these three. A link is offered before the habits are named, though a player can then look up their own answers in another tab. The way out counts from either side, like every gate. A new round is dealt at random, so one in 24 repeats the last.
 
 A link holds the fox's turns and not the curves, so it's played again by the edition of the rules that it was made with, and a change to how anyone moves needs a new edition (site/src/rules/habits.stet). New rounds go by the second. In a link from the first, the dog that runs straight keeps its aim 20 pixels off the fence, as the other three always do.
 
