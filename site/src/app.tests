@@ -175,11 +175,11 @@ test "on an upright phone the park is turned, and the fox still goes where it's 
   tab.key_up("left")
   expect drawn(tab, ".fox").heading == 90
 
-  // The board is 370 pixels wide, so this is the park's (865, 121).
+  // The board is 370 pixels wide, so this is the park's (893, 106).
   tab.finger_down(css(".board"), 300.0, 500.0)
   wait(1s)
   fox = drawn(tab, ".fox")
-  expect (fox.heading - fox.position.heading_to(helpers.point_of(865.0, 121.0))).abs() <= 1
+  expect (fox.heading - fox.position.heading_to(helpers.point_of(893.0, 106.0))).abs() <= 1
 }
 
 test "clicking about at random never breaks the page" {

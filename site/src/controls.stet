@@ -1,6 +1,6 @@
 // The fox follows the keys while any are held, and otherwise runs toward the pointer.
+import ./picture
 import ./rules/geometry { Heading, Point, at_pixel }
-import ./rules/park
 
 // On such a screen, style.css turns the park a quarter turn clockwise.
 const upright_screen = "(max-width: 640px) and (orientation: portrait)"
@@ -45,7 +45,8 @@ pub fn release(event: KeyEvent) { _ = @held_keys.swap_remove(event.code) }
 pub fn point(event: PointerEvent) {
   (across, down) = (event.x / event.width, event.y / event.height)
   (x, y) = if is_turned() { (down, 1.0 - across) } else { (across, down) }
-  @pointer = at_pixel(share_of(park.width, x), share_of(park.height, y))
+  @pointer =
+    at_pixel(picture.left + share_of(picture.width, x), picture.top + share_of(picture.height, y))
 }
 
 fn share_of(length: Size, fraction: F64) -> Int {

@@ -63,3 +63,11 @@ pub fn play(tab: BrowserTab, place: Park, tenths: Int, nerve: u8 = 75) {
     steer(tab, players.dodge(drawn(tab, ".fox"), chasers, gate, nerve: nerve))
   }
 }
+
+pub fn is_inside(tab: BrowserTab, part: Str, whole: Str) -> Bool {
+  (inner, outer) = (tab.bounding_box(css(part)), tab.bounding_box(css(whole)))
+  inner.x >= outer.x
+    and inner.y >= outer.y
+    and inner.x + inner.width <= outer.x + outer.width
+    and inner.y + inner.height <= outer.y + outer.height
+}

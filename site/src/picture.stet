@@ -4,7 +4,15 @@ import ./rules/geometry { Point, pixel }
 import ./rules/park
 import ./rules/runners { Body }
 
-pub const view_box = "0 0 {park.width} {park.height}"
+// A picture takes in a little more than the park, in the same proportions, since the tail and the
+// arrow of a fox at the fence reach past the park's edge.
+pub const left = -36
+pub const top = -24
+pub const width = park.width - 2 * left
+pub const height = park.height - 2 * top
+pub const view_box = "{left} {top} {width} {height}"
+
+expect width * park.height == height * park.width
 
 pub fn pixels(length: Int) -> F64 { F64(length) / F64(pixel) }
 

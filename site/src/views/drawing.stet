@@ -1,7 +1,7 @@
 // The pursuit curves of an escape. Its colors are attributes and not CSS, so that the element can
 // be saved as a file just as it is.
 import ../picture
-import ../rules/park { Gate, height, width }
+import ../rules/park { Gate }
 import ../rules/run { Run }
 import ../rules/runners { Breed }
 import ../words
@@ -21,7 +21,13 @@ table ink(breed: Breed) -> Literal {
 
 pub view Drawing(escape: Run, spotlight: Breed?) {
   <svg id="drawing" viewBox={picture.view_box} role="img" aria-label="The pursuit curves">
-    <rect width={width} height={height} fill={paper}/>
+    <rect
+      x={picture.left}
+      y={picture.top}
+      width={picture.width}
+      height={picture.height}
+      fill={paper}
+    />
     <g fill="#e6edd4">
       for i, bush in escape.chase.course.bushes key i {
         <circle r="19" transform={picture.at(bush)}/>

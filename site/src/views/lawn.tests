@@ -1,6 +1,6 @@
 // The player steers by the picture, so it has to show what the rules go by.
-import test_tabs { BrowserTab, css, open_tab }
-import ../helpers { numbers, point_of }
+import test_tabs { BrowserTab, css, open_tab, wait }
+import ../helpers { drawn, numbers, point_of, running_tab }
 import ../rules/geometry { Point }
 import ../rules/park { Park }
 
@@ -27,4 +27,29 @@ test "each park's gates and hedges are drawn where the rules have them" {
   for bush in course.bushes {
     expect tab.count(css(".hedge[transform='{picture.at(bush)}']")) == 1
   }
+}
+
+test "a fox that runs into any side of the fence is drawn whole" {
+  set_time_limit(120s)
+  (key, x, y) = each(("up", -1, 20), ("down", -1, 620), ("left", 20, -1), ("right", 940, -1))
+  tab = running_tab()
+  tab.key_down(key)
+  wait(4s)
+  fox = drawn(tab, ".fox").position
+  expect fox.x == 100 * x or fox.y == 100 * y
+  expect helpers.is_inside(tab, ".fox", ".board")
+}
+
+test "the fox runs to the very spot that's drawn under the pointer" {
+  tab = running_tab()
+  (board, plate) =
+    (tab.bounding_box(css(".board")), tab.bounding_box(css(".gate:nth-of-type(4) .plate")))
+  tab.point_at(
+    css(".board"),
+    plate.x + plate.width / 2.0 - board.x,
+    plate.y + plate.height / 2.0 - board.y,
+  )
+  wait(2s)
+  expect helpers.points(tab, ".fox-trail .trail")
+    .any(point => point.is_within(300, point_of(330.0, 500.0)))
 }

@@ -8,12 +8,18 @@ pub view Scenery(place: Park) {
   live course = place.course()
 
   <svg class="scenery park-{place.name}" viewBox={picture.view_box} aria-hidden="true">
-    <rect class="verge" width={width} height={height}/>
+    <rect
+      class="verge"
+      x={picture.left}
+      y={picture.top}
+      width={picture.width}
+      height={picture.height}
+    />
     <Grass seed={Int(place)}/>
     for i, gate in @course.gates key i { <Gravel gate={gate}/> }
     <Fence/>
     if @course.gates.last() is some(way_out) {
-      <Gravel gate={way_out}/>
+      <Gravel gate={way_out} length={150}/>
       for i, tree in trees(Int(place), way_out.center) key i {
         <g class="tree" class.odd={i % 3 == 0} transform="{picture.at(tree)} scale(1.5)"><Bush/></g>
       }
@@ -40,9 +46,9 @@ view Fence() {
   <path class="rails posts" d={outline}/>
 }
 
-view Gravel(gate: Gate) {
+view Gravel(gate: Gate, length: Int = 88) {
   <g transform="{picture.at(gate.center)} rotate({gate.heading})">
-    <rect class="gravel" x="-44" y="-34" width="88" height="68" rx="26"/>
+    <rect class="gravel" x="-44" y="-34" width={length} height="68" rx="26"/>
     <path class="pebbles" d="M -30 -14 h 2 M -24 18 h 1 M 26 -20 h 2 M 32 10 h 1 M 18 24 h 2"/>
   </g>
 }
