@@ -372,3 +372,20 @@ test "a kept escape that can't be read leaves the game playable" {
   tab.reload()
   expect tab.is_visible("Run!")
 }
+
+test "the zoom buttons cover neither the drawing nor the tools, and still zoom" {
+  set_time_limit(120s)
+  tab = test_tabs.open_blank_tab()
+  tab.add_touch_screen()
+  tab.visit("/?escape={share.encode(sample())}")
+  for (width, height) in [(320, 568), (844, 390), (1280, 800), (390, 800)] {
+    tab.resize(width, height)
+    buttons = tab.bounding_box(css(".zoomable-buttons"))
+    expect tab.bounding_boxes(css(".board, .tools > *, .legend"))
+      .all(box => not box.overlaps(buttons))
+    expect not tab.overflows_horizontally(css("html"))
+  }
+
+  tab.tap("Zoom in")
+  expect tab.is_enabled("Show all")
+}
