@@ -66,8 +66,8 @@ view Page() {
   <div class="page light" on.keydown={press_key(event)} on.keyup={controls.release(event)}>
     <Header/>
     <main>
-      if game.phase == :escaped {
-        <Study escape={game.run}/>
+      if game.phase is :studying | :escaped {
+        <Study run={game.run}/>
       } else {
         <Stage/>
         <aside>

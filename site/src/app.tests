@@ -1,7 +1,6 @@
 import test_tabs { BrowserTab, becomes_true, css, open_tab, wait }
-import ./helpers { drawn, muted_tab, points, running_tab, steer }
+import ./helpers { drawn, is_in_view, muted_tab, points, running_tab, steer, watch_deal }
 import ./rules/chase { Outcome }
-import ./rules/geometry { angle_between }
 import ./rules/players { across }
 import ./rules/run { Run }
 import ./rules/runners { Body, Breed }
@@ -236,29 +235,6 @@ test "a fan is drawn just as large as the rules have it" {
     == "M 0 0 L 45.3 -45.3 A 64 64 0 0 1 45.3 45.3 Z"
 }
 
-// Runs for half a second without steering, and works out the deal from where the dogs then face.
-fn watch_deal(tab: BrowserTab) -> Int {
-  tab.click("Run!")
-  wait(2s)
-  ticks = points(tab, ".fox-trail .trail").size - 1
-  headings = Breed.all.map(breed => drawn(tab, ".dog.{breed.name}").heading)
-  matching = List.filled_by(24, deal => deal).filter(deal => {
-    var run = Run(:green, deal)
-    for _ in 0..ticks { run.step(none) }
-
-    // A dog is drawn partway through its last turn.
-    Breed.all.all(breed => {
-      [from, to] = run.frames[ticks - 1..].map(frame => frame.field.dog(breed).body.heading)
-        else panic("there are two frames")
-      shown = headings[Int(breed)]
-      angle_between(from, shown) + angle_between(shown, to) == angle_between(from, to)
-    })
-  })
-
-  expect matching.size == 1
-  matching[0]
-}
-
 test "a page that's opened again has a new deal" {
   tab = muted_tab()
   var deals = Set<Int>()
@@ -383,15 +359,6 @@ test "saved rosettes that can't be read leave the game playable" {
   tab.store(:local, "rosettes", each("\{", `{"prizes":[{"place":"beach","rosette":"escape"}]}`))
   tab.reload()
   expect tab.is_visible("Run!") and tab.is_visible("Puppy Green, 0 rosettes")
-}
-
-// Whether all of an element is inside a window of this size, to within half a pixel.
-fn is_in_view(tab: BrowserTab, selector: Str, width: Int, height: Int) -> Bool {
-  box = tab.bounding_box(css(selector))
-  box.x >= -0.5
-    and box.x + box.width <= F64(width) + 0.5
-    and box.y >= -0.5
-    and box.y + box.height <= F64(height) + 0.5
 }
 
 test "the way out is in view in half of a laptop's screen" {

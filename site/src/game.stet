@@ -17,7 +17,7 @@ import ./sound
 const danger = 105 * pixel
 const slow_motion = 0.55
 
-pub type Phase = ready | running | paused | lost | escaped
+pub type Phase = ready | running | paused | lost | studying | escaped
 
 live saved = storage.slot("rosettes", Cabinet())
 pub live cabinet = @saved.value
@@ -34,6 +34,7 @@ pub var run = Run(@cabinet.next_park(), random_deal())
 pub var quiz = Quiz()
 pub var is_from_link = false
 pub var countdown = 0
+pub live can_keep_running = @phase is :paused | :studying and @run.chase.outcome is none
 
 // How far the picture has got from the tick before to the latest one, from 0 to 1.
 pub var blend = 0.0
@@ -67,8 +68,10 @@ pub fn pause() {
 }
 
 pub fn toggle_pause() {
-  if @phase == :paused { start() } else { pause() }
+  if @can_keep_running { start() } else { pause() }
 }
+
+pub fn study() { @phase = :studying }
 
 // The dogs keep their habits, so what the player has learned about them is still of use.
 pub fn try_again() {
@@ -84,7 +87,7 @@ pub fn show(take escape: Run) {
 }
 
 fn keep_escape() {
-  if @is_from_link { return }
+  if @is_from_link or @phase != :escaped { return }
   clear_address()
   guesses = Breed.all.map(breed => @quiz.guess(breed))
   @kept.set(KeptEscape { code: share.encode(@run), guesses, is_checked: @quiz.is_checked })
@@ -143,7 +146,7 @@ task play {
 
   award_rosettes()
   @phase = if @run.chase.outcome == :escaped { :escaped } else { :lost }
-  if @phase == :escaped { keep_escape() }
+  keep_escape()
   sound.finish(@phase == :escaped)
 }
 

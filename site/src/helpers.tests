@@ -1,8 +1,9 @@
 // Helpers for the page tests, which know only what the page shows.
-import test_tabs { BrowserTab, css, open_tab, wait }
-import ./rules/geometry { Heading, Point }
+import test_tabs { BrowserTab, becomes_true, css, open_tab, wait }
+import ./rules/geometry { Heading, Point, angle_between }
 import ./rules/park { Park }
 import ./rules/players
+import ./rules/run { Run }
 import ./rules/runners { Body, Breed }
 
 // Sound needs Chromium, where a long test is ten times slower.
@@ -70,4 +71,81 @@ pub fn is_inside(tab: BrowserTab, part: Str, whole: Str) -> Bool {
     and inner.y >= outer.y
     and inner.x + inner.width <= outer.x + outer.width
     and inner.y + inner.height <= outer.y + outer.height
+}
+
+// Whether all of an element is inside a window of this size, to within half a pixel.
+pub fn is_in_view(tab: BrowserTab, selector: Str, width: Int, height: Int) -> Bool {
+  box = tab.bounding_box(css(selector))
+  box.x >= -0.5
+    and box.x + box.width <= F64(width) + 0.5
+    and box.y >= -0.5
+    and box.y + box.height <= F64(height) + 0.5
+}
+
+// The automatic player can be fairly caught, and then it tries again a little differently.
+pub fn escape_from(tab: BrowserTab, place: Park) {
+  nerves: List<u8> = [90, 75, 65]
+  for nerve in nerves {
+    if tab.is_visible("Try again") {
+      tab.click("Try again")
+      wait(1500ms)
+    }
+
+    play(tab, place, 900, nerve: nerve)
+  }
+}
+
+// Runs for half a second without steering, and works out the deal from where the dogs then face.
+pub fn watch_deal(tab: BrowserTab) -> Int {
+  tab.click("Run!")
+  wait(2s)
+  ticks = points(tab, ".fox-trail .trail").size - 1
+  headings = Breed.all.map(breed => drawn(tab, ".dog.{breed.name}").heading)
+  matching = List.filled_by(24, deal => deal).filter(deal => {
+    var run = Run(:green, deal)
+    for _ in 0..ticks { run.step(none) }
+
+    // A dog is drawn partway through its last turn.
+    Breed.all.all(breed => {
+      [from, to] = run.frames[ticks - 1..].map(frame => frame.field.dog(breed).body.heading)
+        else panic("there are two frames")
+      shown = headings[Int(breed)]
+      angle_between(from, shown) + angle_between(shown, to) == angle_between(from, to)
+    })
+  })
+
+  expect matching.size == 1
+  matching[0]
+}
+
+// A tab that has run unsteered for half a second, in the deal where Dash runs straight, Domino aims
+// ahead, Fifi cuts off and Biscuit copies.
+pub fn first_deal_tab() -> BrowserTab {
+  tab = muted_tab()
+  while watch_deal(tab) != 0 { tab.click("Puppy Green, 0 rosettes") }
+  tab
+}
+
+pub fn pause_and_study(tab: BrowserTab) {
+  tab.click("Pause")
+  tab.click("Study the tracks")
+}
+
+pub fn lose_and_study(tab: BrowserTab) {
+  expect becomes_true(120s, () => tab.is_visible("Try again"))
+  tab.click("Study the tracks")
+}
+
+// Each dog's guess, or "" if it has none.
+pub fn guesses(tab: BrowserTab) -> List<Text> {
+  Breed.all.map(breed => tab.texts(css(".{breed.name} .choices [aria-pressed=true]")).join(""))
+}
+
+// The fox's curve, and then each dog's.
+pub fn drawn_curves(tab: BrowserTab) -> List<List<Point>> {
+  [points(tab, ".fox-curve")] + Breed.all.map(breed => points(tab, ".{breed.name} .curve"))
+}
+
+pub fn curves_of(run: Run) -> List<List<Point>> {
+  runners.all.map(runner => run.frames.map(frame => frame.field.body(runner).position))
 }

@@ -1,4 +1,4 @@
-// The pursuit curves of an escape. Its colors are attributes and not CSS, so that the element can
+// The pursuit curves of a chase. Its colors are attributes and not CSS, so that the element can
 // be saved as a file just as it is.
 import ../picture
 import ../rules/park { Gate }
@@ -19,7 +19,7 @@ table ink(breed: Breed) -> Literal {
   :corgi     => "#a36f00"
 }
 
-pub view Drawing(escape: Run, spotlight: Breed?) {
+pub view Drawing(run: Run, spotlight: Breed?) {
   <svg id="drawing" viewBox={picture.view_box} role="img" aria-label="The pursuit curves">
     <rect
       x={picture.left}
@@ -29,26 +29,26 @@ pub view Drawing(escape: Run, spotlight: Breed?) {
       fill={paper}
     />
     <g fill="#e6edd4">
-      for i, bush in escape.chase.course.bushes key i {
+      for i, bush in run.chase.course.bushes key i {
         <circle r="19" transform={picture.at(bush)}/>
       }
     </g>
-    for i, gate in escape.chase.course.gates key i {
-      <GateMark gate={gate} label={words.gate_name(escape.chase.course, i)}/>
+    for i, gate in run.chase.course.gates key i {
+      <GateMark gate={gate} label={words.gate_name(run.chase.course, i)}/>
     }
     <g fill="none" stroke-linecap="round" stroke-linejoin="round">
       for breed in Breed.all {
-        <Pursuit escape={escape} breed={breed} spotlight={spotlight}/>
+        <Pursuit run={run} breed={breed} spotlight={spotlight}/>
       }
       <path
         class="fox-curve"
-        d={picture.line_through(escape.curve(:fox, 0, escape.chase.ticks))}
+        d={picture.line_through(run.curve(:fox, 0, run.chase.ticks))}
         stroke={fox_ink}
         stroke-width="3.5"
         stroke-dasharray="0.1 7"
       />
     </g>
-    <circle r="6" fill={fox_ink} transform={picture.at(escape.frames[0].field.fox.position)}/>
+    <circle r="6" fill={fox_ink} transform={picture.at(run.frames[0].field.fox.position)}/>
   </svg>
 }
 
@@ -65,9 +65,9 @@ view GateMark(gate: Gate, label: Str) {
   </g>
 }
 
-view Pursuit(escape: Run, breed: Breed, spotlight: Breed?) {
-  live curve = escape.curve(:dog(breed), 0, escape.chase.ticks)
-  live sight = sight_lines(escape, breed)
+view Pursuit(run: Run, breed: Breed, spotlight: Breed?) {
+  live curve = run.curve(:dog(breed), 0, run.chase.ticks)
+  live sight = sight_lines(run, breed)
   live is_dimmed = spotlight is some(other) and other != breed
 
   <g class="pursuit {breed.name}" stroke={ink(breed)} opacity={if @is_dimmed { 0.22 } else { 1.0 }}>
@@ -81,7 +81,7 @@ view Pursuit(escape: Run, breed: Breed, spotlight: Breed?) {
     }
     <path class="curve" d={picture.line_through(@curve)} pathLength="1" stroke-width="2.6"/>
     <circle r="5" fill={ink(breed)} transform={picture.at(@curve[0])}/>
-    for switch in escape.switches.filter(switch => switch.breed == breed) key switch.tick {
+    for switch in run.switches.filter(switch => switch.breed == breed) key switch.tick {
       <circle
         class="switch"
         r="5"
@@ -94,10 +94,10 @@ view Pursuit(escape: Run, breed: Breed, spotlight: Breed?) {
 }
 
 // Lines from a dog to its target. If it runs straight at its target, they're tangent to its curve.
-fn sight_lines(escape: Run, breed: Breed) -> Text {
+fn sight_lines(run: Run, breed: Breed) -> Text {
   var lines = List<Text>()
-  for tick in chase.release_tick(breed)..escape.frames.size by ticks_between_sight_lines {
-    field = escape.frames[tick].field
+  for tick in chase.release_tick(breed)..run.frames.size by ticks_between_sight_lines {
+    field = run.frames[tick].field
     dog = field.dog(breed)
     lines.push(picture.line_through([dog.body.position, field.body(dog.target).position]))
   }

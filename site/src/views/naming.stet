@@ -20,16 +20,18 @@ pub view Naming(edit spotlight: Breed?) {
   if game.quiz.is_checked {
     <Prizes/>
   } else {
-    <button
-      class="primary onward"
-      disabled={not game.quiz.is_complete()}
-      on.click={
-        game.check_guesses()
-        Window.focus("verdict")
-      }
-    >
-      "Check my answers"
-    </button>
+    if game.phase == :escaped {
+      <button
+        class="primary onward"
+        disabled={not game.quiz.is_complete()}
+        on.click={
+          game.check_guesses()
+          Window.focus("verdict")
+        }
+      >
+        "Check my answers"
+      </button>
+    }
     for habit in Habit.all {
       <p class="reminder"><b>"{words.habit_name(habit)}. "</b> {words.habit_sign(habit)}</p>
     }

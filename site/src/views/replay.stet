@@ -1,4 +1,4 @@
-// One moment of an escape, drawn over its curves, and the controls that choose the moment.
+// One moment of a chase, drawn over its curves, and the controls that choose the moment.
 import icons { Icon }
 import ./animals
 import ../picture

@@ -19,6 +19,7 @@
 
 .notice h2 { font-size: 1.4rem; }
 .notice small { color: var(--muted-foreground); }
+.notice .row { justify-content: center; }
 .notice button { min-width: 10rem; min-height: 2.75rem; font-size: 1.05rem; }
 
 .countdown {

@@ -33,7 +33,7 @@ pub view Stage() {
           <p>"The dogs are getting their breath back."</p>
         </Card>
         :lost => <Loss/>
-        :escaped => {}
+        :studying | :escaped => {}
       }
     </div>
   </section>
@@ -102,6 +102,11 @@ view Card(title: Str, button: Str, children: view(), on.press) {
   <div class="notice" role="group" aria-label={title}>
     <h2>{title}</h2>
     children()
-    <button class="primary" autofocus on.click={on.press()}>{button}</button>
+    <div class="row">
+      <button class="primary" autofocus on.click={on.press()}>{button}</button>
+      if game.phase is :paused | :lost {
+        <button on.click={game.study()}>"Study the tracks"</button>
+      }
+    </div>
   </div>
 }

@@ -1,4 +1,4 @@
-// What an escape leaves behind: its drawing, and the question of which dog had which habit.
+// The tracks of an escape, or of a try so far, and the question of which dog has which habit.
 import extra/zoomable { Zoomable }
 import ./drawing { Drawing }
 import ./keepsakes { Keepsakes }
@@ -9,28 +9,38 @@ import ../rules/run { Run }
 import ../rules/runners { Breed }
 import ../words
 
-pub view Study(escape: Run) {
+pub view Study(run: Run) {
   var spotlight: Breed? = none
-  var tick: Size = escape.chase.ticks
-  live is_replaying = @tick < escape.chase.ticks
+  var tick: Size = run.chase.ticks
+  live has_escaped = run.chase.outcome == :escaped
+
+  // A chase that was paused before its first tick has no curves, so it shows the runners.
+  live is_replaying = @tick < run.chase.ticks or @tick == 0
 
   <section id="study" class="study">
     <div class="bar">
-      <h2 tabindex="-1" autofocus>"Escaped from {escape.chase.park.title}"</h2>
-      <p class="figure">"Time " <b>{words.seconds(escape.chase.ticks)}</b></p>
-      <p class="figure">"Brushes " <b>{escape.brushes()}</b></p>
-      <p class="figure">"Longest spiral " <b>{words.seconds(escape.longest_spiral)}</b></p>
+      <h2 tabindex="-1" autofocus>
+        if @has_escaped {
+          "Escaped from {run.chase.park.title}"
+        } else {
+          "Tracks on {run.chase.park.title}"
+        }
+      </h2>
+      <p class="figure">"Time " <b>{words.seconds(run.chase.ticks)}</b></p>
+      <p class="figure">"Brushes " <b>{run.brushes()}</b></p>
+      <p class="figure">"Longest spiral " <b>{words.seconds(run.longest_spiral)}</b></p>
     </div>
     <Zoomable class="sheet" label="The drawing">
       <div class="board">
-        <Drawing escape={escape} spotlight={@spotlight}/>
+        <Drawing run={run} spotlight={@spotlight}/>
         if @is_replaying {
-          <Snapshot frame={escape.frames[@tick]} spotlight={@spotlight} quiz={game.quiz}/>
+          <Snapshot frame={run.frames[@tick]} spotlight={@spotlight} quiz={game.quiz}/>
         }
       </div>
     </Zoomable>
     <div class="tools">
-      <Scrubber tick={edit @tick} last={escape.chase.ticks}/><Keepsakes escape={escape}/>
+      <Scrubber tick={edit @tick} last={run.chase.ticks}/>
+      if @has_escaped { <Keepsakes escape={run}/> } else { <WaysBack/> }
     </div>
     <p class="legend">
       if @is_replaying {
@@ -42,4 +52,16 @@ pub view Study(escape: Run) {
     </p>
   </section>
   <aside><Naming spotlight={edit @spotlight}/></aside>
+}
+
+view WaysBack() {
+  if game.can_keep_running {
+    <button class="primary" on.click={game.start()}>"Keep running"</button>
+  }
+  <button
+    class={if game.can_keep_running { "ghost" } else { "primary" }}
+    on.click={game.try_again()}
+  >
+    "Try again"
+  </button>
 }

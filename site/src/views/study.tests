@@ -1,8 +1,7 @@
 import random
 import test_tabs { BrowserTab, css, open_tab, wait }
-import ../helpers { drawn, numbers, play, points, running_tab }
+import ../helpers { drawn, escape_from, numbers, points, running_tab }
 import ../rules/links { sample }
-import ../rules/park { Park }
 import ../rules/players { finished }
 import ../rules/run { Run }
 import ../rules/runners { Body, Breed, Habit }
@@ -161,19 +160,6 @@ fn deduce_habits(tab: BrowserTab) -> List<Text> {
 
   expect matching.size == 1
   matching[0].chase.field.dogs.map(dog => "{words.habit_name(dog.secret_habit())}")
-}
-
-// The automatic player can be fairly caught, and then it tries again a little differently.
-fn escape_from(tab: BrowserTab, place: Park) {
-  nerves: List<u8> = [90, 75, 65]
-  for nerve in nerves {
-    if tab.is_visible("Try again") {
-      tab.click("Try again")
-      wait(1500ms)
-    }
-
-    play(tab, place, 900, nerve: nerve)
-  }
 }
 
 test "a whole round: escape by the keys, read the habits off the drawing, and win rosettes" {

@@ -1,0 +1,104 @@
+// Leaving the park to study the tracks, and coming back to it.
+import test_tabs { css, wait }
+import ../helpers {
+  curves_of, drawn, drawn_curves, first_deal_tab, guesses, lose_and_study, pause_and_study,
+}
+import ../rules/run { Run }
+
+with test_tabs
+
+// The whole chase in the first deal, if nobody steers.
+fn unsteered() -> Run {
+  var run = Run(:green, 0)
+  while run.chase.outcome is none { run.step(none) }
+  expect run.chase.outcome == :caught(:poodle) and run.chase.ticks == 326
+  run
+}
+
+test "a loss can be studied up to its last tick, but not checked, saved or linked" {
+  set_time_limit(120s)
+  tab = first_deal_tab()
+  lose_and_study(tab)
+  expect tab.is_focused(css("h2", text: "Tracks on Puppy Green"))
+  expect drawn_curves(tab) == curves_of(unsteered()) and tab.attribute("Moment", "max") == "326"
+  tab.type("Moment", "200")
+  expect drawn(tab, ".poodle .dog").position
+    == unsteered().frames[200].field.dog(:poodle).body.position
+  expect tab.count(css(".aim, .answer")) == 0 and not tab.is_visible("Check my answers")
+  expect tab.texts(css(".tools button")) == ["Replay", "Try again"]
+
+  // There's nothing to carry on with.
+  tab.press("p")
+  expect tab.is_visible("Tracks on Puppy Green")
+}
+
+test "after two minutes of study and guesses, the chase goes on as it would have" {
+  set_time_limit(120s)
+  tab = first_deal_tab()
+  wait(4s)
+  tab.click("Pause")
+  everyone = [".fox", ".dog.greyhound", ".dog.dalmatian", ".dog.poodle", ".dog.corgi"]
+  paused = (everyone.map(runner => drawn(tab, runner)), tab.texts(css(".clock, .chasing")))
+  tab.click("Study the tracks")
+  tab.click("Dash: Runs straight")
+  tab.click("Fifi: Copies")
+  tab.click("Replay")
+  wait(2m)
+  tab.click("Keep running")
+  expect (everyone.map(runner => drawn(tab, runner)), tab.texts(css(".clock, .chasing"))) == paused
+  lose_and_study(tab)
+  expect drawn_curves(tab) == curves_of(unsteered())
+}
+
+test "trying again keeps the guesses, and a new deal or a reload doesn't" {
+  tab = helpers.running_tab()
+  wait(2s)
+  pause_and_study(tab)
+  tab.click("Fifi: Copies")
+  expect tab.stored(:session, "escape") is none
+  tab.click("Try again")
+  expect tab.texts(css(".clock")) == ["Closes in 60 s"]
+  pause_and_study(tab)
+  expect guesses(tab) == ["", "", "Copies", ""]
+
+  if each(true, false) { tab.reload() } else { tab.click("Puppy Green, 0 rosettes") }
+  expect not tab.is_visible("Study the tracks")
+  tab.click("Run!")
+  pause_and_study(tab)
+  expect guesses(tab) == ["", "", "", ""]
+}
+
+test "a chase that's studied before its first tick shows where everyone starts" {
+  tab = helpers.muted_tab()
+  tab.click("Run!")
+  pause_and_study(tab)
+  tab.click("Replay")
+  wait(1s)
+  expect drawn(tab, ".fox").position.x == 40_000 and tab.is_visible("Replay")
+}
+
+test "the keys lead to the tracks and back, and then steer again" {
+  tab = helpers.running_tab()
+  for key in ["p", "tab", "enter"] { tab.press(key) }
+  expect tab.is_visible("Tracks on Puppy Green")
+  if each(true, false) { tab.press("p") } else { tab.press_in("Keep running", "enter") }
+  tab.key_down("up")
+  wait(2s)
+  expect drawn(tab, ".fox").heading == 270
+}
+
+test "on a phone, the whole park is in view after studying" {
+  set_time_limit(120s)
+  tab = helpers.running_tab()
+  for (width, height) in [(320, 480), (390, 660), (844, 340)] {
+    tab.resize(width, height)
+    for way_back in ["Keep running", "Try again"] {
+      pause_and_study(tab)
+      tab.click("Biscuit: Copies")
+      tab.click(way_back)
+      wait(100ms)
+      expect helpers.is_in_view(tab, "svg.lawn", width, height)
+      expect helpers.is_in_view(tab, ".clock", width, height)
+    }
+  }
+}
