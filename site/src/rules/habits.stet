@@ -30,10 +30,15 @@ pub fn aim(dog: Dog, field: Field, exit: Point, edition: Edition) -> Point {
     result == field.body(dog.target).position
   }
 
+  aim_by(dog.secret_habit(), dog, field, exit, edition)
+}
+
+// Where a dog would aim if it had this habit.
+pub fn aim_by(habit: Habit, dog: Dog, field: Field, exit: Point, edition: Edition) -> Point {
   here = dog.body.position
   target = field.body(dog.target)
   gap = here.distance(target.position)
-  wanted = match dog.secret_habit() {
+  wanted = match habit {
     :straight if edition == :first => target.position
     :straight => return target.position
     :lead => target.position.moved(target.heading, min(gap * 4 / 5, longest_lead))

@@ -61,6 +61,14 @@ pub fn Quiz.aim(self, dog: Dog, frame: Frame) -> Point? {
   if @is_checked { habits.aim(dog, frame.field, frame.exit, frame.edition) } else { none }
 }
 
+// Where a dog would aim if its guess were true. It's for as long as the true aim is secret.
+pub fn Quiz.guessed_aim(self, dog: Dog, frame: Frame) -> Point? {
+  claim never uses Dog.secret_habit
+
+  if @is_checked { return none }
+  habits.aim_by(try @guess(dog.breed), dog, frame.field, frame.exit, frame.edition)
+}
+
 pub fn Quiz.score(self, field: Field) -> Int {
   spec right = field.dogs.count(dog => @guess(dog.breed) == dog.secret_habit())
   claim result == if @is_checked { right } else { 0 }

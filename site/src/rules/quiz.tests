@@ -30,3 +30,12 @@ test "a guess can't be changed once the answers are out" {
   quiz.choose(:greyhound, :straight)
   expect quiz.is_checked and quiz.guess(:greyhound) == :lead
 }
+
+test "a guessed aim goes by the guess, and is the same in every deal" {
+  frame = run.Run(:green, each(0..24)).frames[0]
+  dash = frame.field.dog(:greyhound)
+  aims = Habit.all.filter_map(habit => quiz_of([habit]).guessed_aim(dash, frame))
+  expect aims.map(aim => ((aim.x + 50) / 100, (aim.y + 50) / 100))
+    == [(400, 320), (640, 320), (547, 221), (196, 97)]
+  expect Quiz().guessed_aim(dash, frame) is none
+}

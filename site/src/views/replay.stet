@@ -1,6 +1,7 @@
 // One moment of a chase, drawn over its curves, and the controls that choose the moment.
 import icons { Icon }
 import ./animals
+import ./marks { GuessedAim }
 import ../picture
 import ../rules/geometry { pixel }
 import ../rules/quiz { Quiz }
@@ -23,6 +24,9 @@ pub view Snapshot(frame: Frame, spotlight: Breed?, quiz: Quiz) {
       </g>
     }
     <g class="fox" transform={picture.placement(frame.field.fox)}><animals.Fox/></g>
+    if spotlight is some(breed) and quiz.guessed_aim(frame.field.dog(breed), frame) is some(aim) {
+      <g class="{breed.name}"><GuessedAim point={aim}/></g>
+    }
   </svg>
 }
 

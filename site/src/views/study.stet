@@ -49,6 +49,9 @@ pub view Study(run: Run) {
       } else {
         "The dots are the fox. Fine lines join a dog to its target, and a ring marks a change of target."
       }
+      if not game.quiz.is_checked {
+        " In a replay, a traced dog shows where it would aim if your guess were true."
+      }
     </p>
   </section>
   <aside><Naming spotlight={edit @spotlight}/></aside>

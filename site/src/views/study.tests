@@ -375,3 +375,36 @@ test "the zoom buttons cover neither the drawing nor the tools, and still zoom" 
   tab.tap("Zoom in")
   expect tab.is_enabled("Show all")
 }
+
+test "a traced dog shows where each guess would have it aim, marked as a guess" {
+  tab = running_tab()
+  wait(1s)
+  helpers.pause_and_study(tab)
+  tab.click("Fifi: Copies")
+  tab.click("Trace Dash")
+  tab.type("Moment", "0")
+  expect tab.count(css(".guessed-aim")) == 0
+  for (habit, x, y) in [
+    ("Runs straight", 400.0, 320.0), ("Aims ahead", 640.0, 320.0), ("Cuts off", 547.0, 221.0),
+    ("Copies", 196.0, 97.0),
+  ] {
+    tab.click("Dash: {habit}")
+    expect numbers(tab, ".greyhound .guessed-aim", "transform").map(n => n.round()) == [x, y]
+  }
+
+  expect tab.texts(css(".guessed-aim")) == ["Guess"] and tab.count(css(".aim")) == 0
+  tab.click("Trace Dash")
+  expect tab.count(css(".guessed-aim")) == 0
+}
+
+test "after an escape, a right guess aims just where the answer then does" {
+  tab = sample_tab()
+  name_habits(tab, ["Copies", "Runs straight", "Aims ahead", "Cuts off"])
+  breed = each(Breed.all)
+  tab.click("Trace {breed.dog_name}")
+  tab.type("Moment", "400")
+  guessed = numbers(tab, ".guessed-aim", "transform")
+  tab.click("Check my answers")
+  expect numbers(tab, ".{breed.name} .aim", "transform") == guessed
+  expect tab.count(css(".guessed-aim")) == 0
+}
