@@ -38,7 +38,8 @@ pub fn takes_ball(dog: Dog, fox: Body) -> Bool {
 }
 
 // A dog goes after whoever crosses in front of it. If that's the fox that it's already chasing,
-// it loses track of the fox, and goes after the closest dog instead.
+// it loses track of the fox, and goes after the closest dog instead. Once an outfoxed dog is after
+// another dog, it takes no notice of the fox.
 pub fn new_target(dog: Dog, field: Field) -> Runner? {
   claim result != :dog(dog.breed) and result != dog.target
   claim result is none or is_crossed(dog, field)
@@ -49,12 +50,14 @@ pub fn new_target(dog: Dog, field: Field) -> Runner? {
   }
 
   if dog.double_take > 0 { return none }
-  if crosses_in_front(field.fox, dog.body) {
+  heeds_fox = dog.target == :fox or not dog.is_outfoxed
+  if heeds_fox and crosses_in_front(field.fox, dog.body) {
     return if dog.target == :fox { :dog(field.closest_dog(dog)) } else { :fox }
   }
 
   runners.all.first_where(runner => {
-    runner != dog.target
+    runner != :fox
+      and runner != dog.target
       and runner != :dog(dog.breed)
       and crosses_in_front(field.body(runner), dog.body)
   })

@@ -84,15 +84,24 @@ pub fn Chase.step(edit self, steering: Heading?) {
   }
 
   // It misses no new runner that crosses, and if the fox is one of them, it goes after the fox.
+  // To an outfoxed dog, only the other dogs count.
   claim every i, was in old @field.dogs {
     every runner in runners.all {
       is_new = runner != was.target and runner != :dog(was.breed)
+      counts = runner != :fox or not was.is_outfoxed
       is_seen =
         was.double_take == 0 and attention.crosses_in_front((old @field).body(runner), was.body)
-      if old @outcome is none and is_new and is_seen {
+      if old @outcome is none and is_new and counts and is_seen {
         @field.dogs[i].target != was.target and (runner != :fox or @field.dogs[i].target == :fox)
       }
     }
+  }
+
+  // A tick neither outfoxes a dog nor undoes that, and an outfoxed dog never goes back to the fox.
+  claim every i, was in old @field.dogs {
+    now = @field.dogs[i]
+    now.is_outfoxed == was.is_outfoxed
+      and if was.is_outfoxed and was.target != :fox { now.target != :fox }
   }
 
   // A double take lasts for 30 ticks, counting that of the switch, and allows no other switch.
@@ -188,6 +197,37 @@ pub fn Chase.step(edit self, steering: Heading?) {
   if is_through { @gates_passed += 1 }
   @ticks += 1
   @outcome = ending(@field, @course.gates.size - @gates_passed, @ticks)
+}
+
+pub fn Chase.outfox(edit self, breed: Breed) {
+  claim if old @outcome is not none { identical(self, old self) }
+
+  // It outfoxes just that dog.
+  claim every i, was in old @field.dogs {
+    if @outcome is none {
+      @field.dogs[i].is_outfoxed == (was.is_outfoxed or was.breed == breed)
+    }
+  }
+
+  // It moves nobody, and changes no target or anything else.
+  claim is_undisturbed(old @field, @field)
+  claim @edition == old @edition and @park == old @park and identical(@course, old @course)
+  claim @ticks == old @ticks and @gates_passed == old @gates_passed and @outcome == old @outcome
+
+  if @outcome is not none { return }
+  var dogs = copy @field.dogs
+  dogs[Int(breed)] = @field.dog(breed).outfoxed()
+  @field = Field(@field.fox, dogs)
+}
+
+pub spec fn is_undisturbed(before: Field, after: Field) -> Bool {
+  after.fox == before.fox and every i, was in before.dogs {
+    now = after.dogs[i]
+    now.body == was.body
+      and now.target == was.target
+      and now.double_take == was.double_take
+      and now.secret_habit() == was.secret_habit()
+  }
 }
 
 spec fn Chase.keeps_pace(self, dog: Dog, next: Body) -> Bool {

@@ -1,3 +1,4 @@
+import ./helpers { body_at }
 import ./players
 import ./run { Run }
 import ./runners { Runner }
@@ -184,4 +185,51 @@ test "the dog that runs straight catches a slower fox that keeps to the fence" {
   var chase = Chase { ..start, field: Field(fox, dogs) }
   for _ in 0..60 { chase.step(none) }
   expect chase.outcome == :caught(:greyhound)
+}
+
+// Fifi after one tick, in which the fox crosses 40 pixels in front of her while she's chasing Dash.
+fn crossed_poodle(is_outfoxed: Bool, corgi: Body) -> Dog {
+  var poodle = Dog(:poodle, :cut_off, body_at(450, 300, 0))
+  poodle.switch_to(:dog(:greyhound))
+  while poodle.double_take > 0 { poodle.run_toward(at_pixel(900, 300), 0) }
+  field = Field(body_at(490, 300, 90), [
+    Dog(:greyhound, :straight, body_at(800, 300, 0)),
+    Dog(:dalmatian, :lead, body_at(900, 600, 0)),
+    poodle,
+    Dog(:corgi, :mimic, corgi),
+  ])
+
+  var chase = Chase { ..Chase(:green, 0), field, ticks: 240 }
+  chase.outfox(if is_outfoxed { :poodle } else { :greyhound })
+  stepped(chase).field.dog(:poodle)
+}
+
+test "the fox can't draw an outfoxed dog back, but a dog that crosses with the fox draws it" {
+  (far_off, crossing) = (body_at(70, 570, 0), body_at(500, 300, 270))
+  unmoved = crossed_poodle(true, far_off)
+  expect unmoved.target == :dog(:greyhound) and unmoved.double_take == 0
+  expect crossed_poodle(true, crossing).target == :dog(:corgi)
+  expect crossed_poodle(false, far_off).target == :fox
+  expect crossed_poodle(false, crossing).target == :fox
+}
+
+test "outfoxing changes nothing until the fox would have drawn a dog back" {
+  set_time_limit(120s)
+  var plain = Chase(each(Park.all), 5 * each(0..5))
+  var outfoxed = copy plain
+  for breed in Breed.all { outfoxed.outfox(breed) }
+  while plain.outcome is none {
+    (before, steering) = (copy plain.field, players.swerving(plain))
+    plain.step(steering)
+    outfoxed.step(steering)
+    if plain.field.dogs.first_where(
+      dog => dog.target == :fox and before.dog(dog.breed).target != :fox
+    ) is some(dog) {
+      expect outfoxed.field.dog(dog.breed).target != :fox
+      return
+    }
+
+    expect outfoxed.field.dogs == plain.field.dogs.map(dog => dog.outfoxed())
+    expect outfoxed.outcome == plain.outcome
+  }
 }

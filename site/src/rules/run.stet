@@ -29,6 +29,10 @@ pub type Run {
   claim every i, dog in @chase.field.dogs { dog.secret_habit() == habits.dealt(@deal)[i] }
   // The brief's rules hold from the first frame to the last.
   claim every tick in 1..@frames.size { is_fair(@frames[tick - 1].field, @frames[tick].field) }
+  // An outfoxed dog that's chasing another dog never chases the fox again.
+  claim every later in 0..@frames.size {
+    every earlier in 0..later { stays_outfoxed(@frames[earlier].field, @frames[later].field) }
+  }
   claim @spiral_ticks <= @longest_spiral <= @chase.ticks
 
 spec fn is_fair(before: Field, after: Field) -> Bool {
@@ -37,6 +41,15 @@ spec fn is_fair(before: Field, after: Field) -> Bool {
     now.secret_habit() == was.secret_habit()
       and (now.target == was.target or attention.is_crossed(was, before))
       and was.breed.can_step(was.body, now.body)
+  }
+}
+
+spec fn stays_outfoxed(earlier: Field, later: Field) -> Bool {
+  every i, was in earlier.dogs {
+    now = later.dogs[i]
+    if was.is_outfoxed {
+      now.is_outfoxed and (was.target == :fox or now.target != :fox)
+    }
   }
 }
 
@@ -75,6 +88,16 @@ pub fn Run.step(edit self, steering: Heading?) {
   }
 
   @longest_spiral = max(@longest_spiral, @spiral_ticks)
+}
+
+// This counts from the next tick, so it's recorded in the frame that that tick starts from.
+pub fn Run.outfox(edit self, breed: Breed) {
+  claim @chase.ticks == old @chase.ticks
+  claim every tick in 0..@chase.ticks { identical(@frames[tick], (old @frames)[tick]) }
+
+  if @chase.outcome is not none { return }
+  @chase.outfox(breed)
+  @frames[@chase.ticks].field = @chase.field
 }
 
 fn switches_between(before: Field, after: Field, tick: Size) -> List<Switch> {

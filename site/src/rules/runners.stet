@@ -49,6 +49,8 @@ pub type Dog {
   pub readonly target: Runner = :fox,
   // The ticks that are left of its double take, in which it can't switch again or take the ball.
   pub readonly double_take: u8 = 0,
+  // A view asks the quiz instead, since a link mustn't show whom its player outfoxed.
+  pub readonly is_outfoxed: Bool = false,
 }
   // Its one target is never itself.
   claim @target != :dog(@breed)
@@ -57,6 +59,8 @@ pub fn Dog.new(breed: Breed, habit: Habit, body: Body) -> Dog { Dog { breed, hab
 
 // A claim in app.stet lists the only ways in which the page may reach this.
 pub fn Dog.secret_habit(self) -> Habit { @habit }
+
+pub fn Dog.outfoxed(self) -> Dog { Dog { ..self, is_outfoxed: true } }
 
 pub fn Dog.switch_to(edit self, target: Runner) {
   proved require target != :dog(@breed)
