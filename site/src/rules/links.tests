@@ -19,6 +19,9 @@ pub const second: List<Text> = [
   "2-moon-1-aaaiiiiiiiiiiiiiiiiiiiiiiiiiiiiiiiiiiiiiiiiiiiiiiiiiiiiiiiiiiiiiiiiiiiiiiiiiiiiiiiiiiiiiiiiiiihjhjhijhqqqqqqqqqqqqqqqqqqqqiiiiiiiiiiiiiiiiiiiiiiqqfaciiiiiiiiiiiqqmkjjjjjffffflllllllllllaaaaaaafiijhjhjhjhjhjhjhjiaaaalllllllllffaaaceeeeeeeeeeeeeqqqqqqqqqqqqqqqeeeqqqqqqqqqqqqqqqqaaaaaaqqqqqqqqqliiiiaaaaaaaaaaaaaqqqqqoiiiiiiiiiiiiiiiiihjhjhjhjhjhjhjhjhjhjhjhjhjhjhjhjhjhijhjhjhjhjhjhjhjhjhjhjhjhjhjhjhjhjhijhjhjhjhjhjhqqqqqqqqqqqqqqqqqqqqniiiiiiiiiiiiiiiiiqqqqqqqqqqqqqqqqqqqqqaaaaaaaaaaaaaaaaaaaaaafiiiiiiiiiiiiiiiiiiiiiiiiiiiiiiiqqqqqqqqqqqqqqqqqqqqqqqqqqqqqqqqqqqqqqqqqqqqqiiiijhjhjhjhjhjihjhjhjhjhjhjhjhjihjhjhjhjhjhjhjhjihjhjhjhjhjhjhjhjihjhjhjihqqqqqqqqqqqqqqqqqqqqqqqqqqqqqqqqqqqqqqqqqqqqqijhjhjhjhjhjihjhjhjhjhjhjhjhjihjhjhjhjaaaaaaaaaaaaaaaaaaaaeiiiiiiiiiiiiiiiiiiiiiiiiiiiiiiiiiiiiiiiiiiiiiiiiiiiiiiiiiiiaaaaabmmmmmmmmmmmmmmmgiiiiiiiiiiiihjhjhjhijhjhjhjhjhijaaaaaaaaaaaaaciihjihjhjihjhjhjihjhjhjihjhjhjihjhjihjhjhjihjhjhjihjhjhjihjhjhjihjhjihjhjhjihjhjhjihjhjhjihjhjaaaaaaaaaaaaaaaaaaahiiiiiiiiiiiiiiiiiiiiiiiiiiiiiiiiiiiiiiiiiiiiiiiiiiiiiiiiiiiiiiiiiiiiiiiiiiiiiiiiiiiiiiiiiiiiiiiiiiiiiihjhjhjhjhjhjhjhjhjhjhjaaaaaaaaaaaaaaaaaaafiiiiiiiiiiiiiiiiiiiiiiiiiiiiiiiiiiiiiiiiiiqfeeeemmmmmmmmmmmmnoooooooooooooccccconnnnnnnnnnnnnnnnnnnnnnnnnnnnqqqqqqqqqqaajnnnnnnnnnnnnnnnnnnnnnnaaaaaaaahiiiiiiiiiiiiiiiiiiiiiiihjhjhijhjhijhaaaaaaaaaqqqqqqqqqqoiiiiiiiiiiiiiiiiiiiiiiiiihijhjhijhjhijh",
 ]
 
+// This is `players.outfoxing_fifi`.
+pub const with_call = "2-green-0-aaaaadiiiiiiiiiiiiiiiiiiiiiiiiiiiiiiiiiiqqqqqniiiiiiiiiiaaaaadiiiiiiiiiiqqqqqqqqqqqqqqqqpiiiiiiiiiiiiiiiiiiiiiiiiiiiiiiiiiiiiiiiiiiiiiiiiiiiiiiiaaaaadiiaaaaaaaaqqqqqqqqqqqqqqqqqqqqqqqqpiiiiiiiqqqqqqqqaafiiiiiiiiiiiiiiiiiiiiiiiiiiiiiiiiiiiiiiiiiiiiiiiiiiiiiiiiiiiiiiiiiiiiiiiiiiiiiiiiiiiiiiiiiiiiiaaaaadiiiiiiiiiiaaaaaaaaaaaaaaaaqqqqoiiiiiiiiiiiiiiiiiiiiiiiiiiiaaaaadiiqqqqqniiiiiiiiiiaaaaaaaaqqqqqqqqaaaaaaaaqqqqqqqqqqqqqqqqqqqkiiiiqqqqqnii3qqqqqqqqqqqqqqqqpiiiiiiiqqqqqqqqaaaaaaaaiiiiiiiiiiiiiiiiiiiiiiiiiiiiiiiiiiiiiiiiqqqqqqqqaafiiiiiqqqqqqqqaaaaaaaaaaaaaaaaaaagiiiiiiiiiiiiiiiiiiiiiiiiiiiiiiiiiiiiiiiiiiiiiiiiiiiiqqqqqqqqaaaaaaaaiiiiiiiiqqqqqniiaaaaadi"
+
 // The first escape from Conker Common. In its deal Dash copies, Domino runs straight, Fifi aims
 // ahead and Biscuit cuts off.
 pub fn sample() -> Run {

@@ -42,3 +42,21 @@ pub fn finished(place: Park, deal: Deal) -> Run {
   while run.chase.outcome is none { run.step(swerving(run.chase)) }
   run
 }
+
+// An escape from Puppy Green in the first deal, which the arrow keys can follow. Each digit is a
+// heading in eighths of a turn, and is held for eight ticks.
+const route = "7777700772222222221733447555555555555442022221226262545000200000021377777777727707"
+
+pub const fifi_called_at = 440
+
+pub fn on_route(tick: Int) -> Heading { 45 * Int(route[tick / 8] - '0') }
+
+pub fn outfoxing_fifi() -> Run {
+  var run = Run(:green, 0)
+  while run.chase.outcome is none {
+    if run.chase.ticks == fifi_called_at { run.outfox(:poodle) }
+    run.step(on_route(run.chase.ticks))
+  }
+
+  run
+}
