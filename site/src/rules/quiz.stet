@@ -1,16 +1,33 @@
-// Naming the habits after an escape.
+// What the player says about a deal: their guesses, their calls, and the check after an escape.
+import ./chase
 import ./geometry { Point }
 import ./habits
-import ./run { Frame }
+import ./run { Frame, Run }
 import ./runners { Breed, Dog, Field, Habit }
 
-// There's a guess for each breed, in the breeds' order.
-pub type Quiz { guesses: List<Habit?>, pub readonly is_checked: Bool = false }
-  claim @guesses.size == 4
+// A guess that the player has committed to, and all that they were told about it.
+pub data Call { habit: Habit, is_right: Bool }
+
+// There's room for a guess and a call for each breed, in the breeds' order.
+pub type Quiz {
+  guesses: List<Habit?>,
+  pub readonly calls: List<Call?>,
+  pub readonly is_checked: Bool = false,
+}
+  claim @guesses.size == 4 and @calls.size == 4
   // No habit is ever named for two dogs.
   claim every i, a in @guesses {
     every j, b in @guesses { i == j or a is none or a != b }
   }
+  // A right call stays its dog's guess, and a wrong one is never that again.
+  claim every i, made in @calls {
+    if made is some(call) { (@guesses[i] == call.habit) == call.is_right }
+  }
+  // No call is taken back, or made twice.
+  claim every method {
+    every i, was in old @calls { was is none or @calls[i] == was }
+  }
+  claim every method except [call] { @calls == old @calls }
   // The answers stay hidden until every dog has a guess.
   claim if @is_checked {
     every guess in @guesses { guess is not none }
@@ -22,21 +39,101 @@ pub type Quiz { guesses: List<Habit?>, pub readonly is_checked: Bool = false }
 
 pub fn Quiz.new() -> Quiz {
   claim not result.is_checked and every guess in result.guesses { guess is none }
+  claim every call in result.calls { call is none }
 
-  Quiz { guesses: [none, none, none, none] }
+  Quiz { guesses: [none, none, none, none], calls: [none, none, none, none] }
 }
 
 pub fn Quiz.guess(self, breed: Breed) -> Habit? { @guesses[Int(breed)] }
 
+pub fn Quiz.call_of(self, breed: Breed) -> Call? { @calls[Int(breed)] }
+
+pub fn Quiz.has_outfoxed(self, breed: Breed) -> Bool {
+  @call_of(breed) is some(call) and call.is_right
+}
+
+pub fn Quiz.has_wrong_call(self) -> Bool {
+  @calls.any(made => made is some(call) and not call.is_right)
+}
+
+pub fn Quiz.can_choose(self, breed: Breed, habit: Habit) -> Bool {
+  spec is_ruled_out = @call_of(breed) is some(call) and (call.is_right or call.habit == habit)
+  spec is_taken = any made in @calls {
+    made is some(call) and call.is_right and call.habit == habit
+  }
+
+  claim result == not (@is_checked or is_ruled_out or is_taken)
+
+  not @is_checked
+    and not @has_outfoxed(breed)
+    and @call_of(breed) != Call { habit, is_right: false }
+    and not @calls.has(Call { habit, is_right: true })
+}
+
 // Gives a habit to a dog, and takes it from any other dog that had it.
 pub fn Quiz.choose(edit self, breed: Breed, habit: Habit) {
-  claim if old @is_checked { identical(self, old self) } else { @guess(breed) == habit }
+  claim if old @can_choose(breed, habit) {
+    @guess(breed) == habit
+  } else {
+    identical(self, old self)
+  }
+
   claim @is_checked == old @is_checked
   claim every i, was in old @guesses { i == Int(breed) or was == habit or @guesses[i] == was }
 
-  if @is_checked { return }
+  if not @can_choose(breed, habit) { return }
   @guesses = @guesses.map(guess => if guess == habit { none } else { guess })
   @guesses[Int(breed)] = habit
+}
+
+// Commits a dog's guess.
+pub fn Quiz.call(edit self, breed: Breed, edit run: Run) {
+  spec is_allowed =
+    old @call_of(breed) is none and not old @is_checked and old run.chase.outcome != :escaped
+
+  // A call is judged truly, and one that isn't allowed changes nothing.
+  claim if is_allowed and old @guess(breed) is some(habit) {
+    @call_of(breed) == Call { habit, is_right: habit == habits.dealt(old run.deal)[Int(breed)] }
+  } else {
+    identical(self, old self) and identical(run, old run)
+  }
+
+  // It tells nothing more, since it fills in no guess and leaves the other dogs alone.
+  claim @guess(breed) is none or @guess(breed) == old @guess(breed)
+  claim every i in 0..4 {
+    i == Int(breed) or (@guesses[i] == (old @guesses)[i] and @calls[i] == (old @calls)[i])
+  }
+
+  claim @is_checked == old @is_checked
+
+  // A right call outfoxes its dog, and no call moves anyone or changes a target.
+  claim if run.chase.outcome is none and (old self).agrees_with(old run) { @agrees_with(run) }
+  claim chase.is_undisturbed(old run.chase.field, run.chase.field)
+  claim if not @has_outfoxed(breed) { identical(run, old run) }
+
+  if @call_of(breed) is not none or @is_checked or run.chase.outcome == :escaped { return }
+  habit = @guess(breed) else return
+  is_right = habit == run.chase.field.dog(breed).secret_habit()
+  @calls[Int(breed)] = Call { habit, is_right }
+  if is_right { run.outfox(breed) } else { @guesses[Int(breed)] = none }
+}
+
+// The dogs that are outfoxed in a chase are just those that have been called rightly.
+pub spec fn Quiz.agrees_with(self, run: Run) -> Bool {
+  every dog in run.chase.field.dogs { dog.is_outfoxed == @has_outfoxed(dog.breed) }
+}
+
+pub fn Quiz.another_try(self, last: Run) -> Run {
+  claim result.deal == last.deal and result.chase.park == last.chase.park
+  claim result.chase.ticks == 0 and every dog in result.chase.field.dogs { dog.target == :fox }
+  claim @agrees_with(result)
+
+  var run = Run(last.chase.park, last.deal)
+  for breed in Breed.all {
+    if @has_outfoxed(breed) { run.outfox(breed) }
+  }
+
+  run
 }
 
 pub fn Quiz.is_complete(self) -> Bool { @guesses.all(guess => guess is not none) }
@@ -48,7 +145,8 @@ pub fn Quiz.check(edit self) {
   if @is_complete() { @is_checked = true }
 }
 
-// The page learns a dog's habit only from this, and where it aims only from `Quiz.aim`.
+// Apart from a right call, the page learns a dog's habit only from this,
+// and where it aims only from `Quiz.aim`.
 pub fn Quiz.answer(self, dog: Dog) -> Habit? {
   claim if @is_checked { result == dog.secret_habit() } else { result is none }
 

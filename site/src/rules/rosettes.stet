@@ -8,7 +8,7 @@ import ./runners
 pub table Rosette | title: Str | how: Str {
   escape          | "Escape"   | "Get out with the ball"
   spiral          | "Spiral"   | "Keep all four chasing each other for 3 s"
-  insight         | "Insight"  | "Name all four habits"
+  insight         | "Insight"  | "Name all four habits, with no wrong call"
 }
 
 pub Rosette is Json
@@ -19,18 +19,24 @@ pub fn Rosette.is_earned(self, run: Run, quiz: Quiz) -> Bool {
     quiz.guess(dog.breed) == dog.secret_habit()
   }
 
+  spec is_faultless = every made in quiz.calls {
+    if made is some(call) { call.is_right }
+  }
+
   claim if self == :escape { result == has_escaped }
   claim if self == :spiral {
     result == (has_escaped and run.longest_spiral >= 3 * runners.ticks_per_second)
   }
 
-  claim if self == :insight { result == (has_escaped and quiz.is_checked and is_all_named) }
+  claim if self == :insight {
+    result == (has_escaped and quiz.is_checked and is_all_named and is_faultless)
+  }
 
   if run.chase.outcome != :escaped { return false }
   match self {
     :escape => true
     :spiral => run.has_spiraled()
-    :insight => quiz.is_checked and quiz.score(run.chase.field) == 4
+    :insight => quiz.is_checked and quiz.score(run.chase.field) == 4 and not quiz.has_wrong_call()
   }
 }
 

@@ -39,3 +39,15 @@ test "the next park is the first with no escape, and the first of all once there
 
   expect offered == [:green, :blossom, :frost, :moon, :green]
 }
+
+test "a wrong call loses Insight and nothing else, and a right one loses nothing" {
+  escape = links.sample()
+  var quiz = Quiz(), first_try = Run(:common, 3)
+  is_right = each(true, false)
+  quiz.choose(:greyhound, if is_right { :mimic } else { :lead })
+  quiz.call(:greyhound, edit first_try)
+  for dog in escape.chase.field.dogs { quiz.choose(dog.breed, dog.habit) }
+  quiz.check()
+  expect quiz.score(escape.chase.field) == 4
+  expect earned(escape, quiz) == Rosette.all[..if is_right { 3 } else { 2 }]
+}
