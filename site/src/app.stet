@@ -19,13 +19,17 @@ import ./views/stage { Stage }
 import ./views/study { Study }
 
 // The habits are secret. Apart from the chase itself, no view, handler or task can ask for one
-// except through the quiz, which gives nothing away until the player has had it checked.
-claim never uses Dog.secret_habit except [Chase.step, Quiz.answer, Quiz.aim]
+// except through the quiz, which only judges calls until the player has had it checked.
+claim never uses Dog.secret_habit except [Chase.step, Quiz.call, Quiz.answer, Quiz.aim]
 claim never uses habits.dealt except [Chase.new]
 claim never uses Quiz.check except [game.check_guesses]
 
 // Nor can they make up a dog with a known habit, to see whether it equals a real one.
 claim never uses Dog.new except [Chase.new]
+
+// A call can't be taken back, so the player is always asked first.
+claim never uses Quiz.call except [game.call]
+claim before game.call(_) { dialog.confirm returned true }
 
 type Shortcut = pause | mute | help
 

@@ -75,7 +75,7 @@ pub fn study() { @phase = :studying }
 
 // The dogs keep their habits, so what the player has learned about them is still of use.
 pub fn try_again() {
-  @run = Run(@run.chase.park, @run.deal)
+  @run = @quiz.another_try(@run)
   start()
 }
 
@@ -108,6 +108,8 @@ pub fn guess(breed: Breed, habit: Habit) {
   @quiz.choose(breed, habit)
   keep_escape()
 }
+
+pub fn call(breed: Breed) { @quiz.call(breed, edit @run) }
 
 pub fn check_guesses() {
   @quiz.check()

@@ -149,3 +149,9 @@ pub fn drawn_curves(tab: BrowserTab) -> List<List<Point>> {
 pub fn curves_of(run: Run) -> List<List<Point>> {
   runners.all.map(runner => run.frames.map(frame => frame.field.body(runner).position))
 }
+
+pub fn call(tab: BrowserTab, dog: Str, habit: Str) {
+  tab.click("{dog}: {habit}")
+  tab.click("{dog}: Call it")
+  tab.click(css("dialog button", text: "Call it"))
+}

@@ -9,6 +9,13 @@ pub table habit_name(habit: Habit) -> Str {
   :mimic    => "Copies"
 }
 
+pub table habit_denied(habit: Habit) -> Str {
+  :straight => "Doesn't run straight"
+  :lead     => "Doesn't aim ahead"
+  :cut_off  => "Doesn't cut off"
+  :mimic    => "Doesn't copy"
+}
+
 pub table habit_sign(habit: Habit) -> Str {
   :straight => "Its nose points right at its target."
   :lead     => "It heads for where its target will be."

@@ -6,9 +6,10 @@ h3 { margin-right: auto; color: var(--ink); font-size: 1.1rem; }
 
 .choices { display: grid; grid-template-columns: repeat(4, 1fr); gap: 4px; margin-top: 6px; }
 .choices button { height: 42px; padding: 2px 4px; border-radius: 9px; font-size: 0.8rem; line-height: 1.1; white-space: normal; }
-.choices [aria-pressed="true"] { border-color: var(--ink); background: var(--ink); color: white; }
+.choices [aria-pressed="true"] { border-color: var(--ink); background: var(--ink); color: white; opacity: 1; }
 
 .answer { justify-content: space-between; padding: 2px 4px 0 46px; }
 .answer span { gap: 3px; font-size: 0.8rem; }
+.stakes { margin-bottom: 8px; font-size: 0.8rem; }
 .reminder { margin-top: 5px; color: var(--muted-foreground); font-size: 0.8rem; }
 .reminder b { color: var(--foreground); }

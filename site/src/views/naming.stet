@@ -1,5 +1,6 @@
 // The cards on which the player names each dog's habit, and then sees the answers.
 import icons { Icon }
+import ./calling { CallButton, Called }
 import ./parks { Prizes }
 import ./portraits { Portrait }
 import ../game
@@ -14,6 +15,11 @@ pub view Naming(edit spotlight: Breed?) {
       if game.quiz.is_checked { "You named {@score} of 4" } else { "Name each dog's habit" }
     </h2>
   </div>
+  if game.phase == :studying {
+    <p class="stakes">
+      "Guesses are free, but each dog can be called only once. A right call outfoxes it, and a wrong one loses Insight."
+    </p>
+  }
   for dog in game.run.chase.field.dogs key dog.breed {
     <Question dog={dog} spotlight={edit @spotlight}/>
   }
@@ -61,8 +67,10 @@ view Question(dog: Dog, edit spotlight: Breed?) {
       >
         <Icon name={icons.search}/> "Trace"
       </button>
+      if game.phase == :studying and game.quiz.call_of(dog.breed) is none { <CallButton breed={dog.breed}/> }
     </div>
     if game.quiz.is_checked { <Answer dog={dog}/> } else { <Choices breed={dog.breed}/> }
+    <Called breed={dog.breed}/>
   </div>
 }
 
@@ -72,6 +80,7 @@ view Choices(breed: Breed) {
       <button
         aria-label="{breed.dog_name}: {words.habit_name(habit)}"
         aria-pressed={game.quiz.guess(breed) == habit}
+        disabled={not game.quiz.can_choose(breed, habit)}
         on.click={game.guess(breed, habit)}
       >
         {words.habit_name(habit)}

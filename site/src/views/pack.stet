@@ -1,4 +1,5 @@
-// A card for each dog, which says whom it's chasing.
+// A card for each dog, which says whom it's chasing, and how its call went.
+import ./calling { Called }
 import ./portraits { Portrait }
 import ../rules/runners { Breed, Dog }
 import ../words
@@ -22,6 +23,7 @@ pub view Pack(dogs: [Dog]) {
             "Chasing {words.runner_name(dog.target)}"
           </span>
           <small>"{dog.breed.title}: {build(dog.breed)}"</small>
+          <Called breed={dog.breed}/>
         </div>
       </li>
     }
