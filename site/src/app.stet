@@ -28,7 +28,7 @@ claim never uses Quiz.check except [game.check_guesses]
 claim never uses Dog.new except [Chase.new]
 
 // A call can't be taken back, so the player is always asked first.
-claim never uses Quiz.call except [game.call]
+claim never uses Quiz.call except [game.call, game.restore_escape]
 claim before game.call(_) { dialog.confirm returned true }
 
 type Shortcut = pause | mute | help

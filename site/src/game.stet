@@ -6,7 +6,7 @@ import ./controls
 import ./rules/habits { Deal }
 import ./rules/geometry { pixel }
 import ./rules/park { Park }
-import ./rules/quiz { Quiz }
+import ./rules/quiz { Call, Quiz }
 import ./rules/rosettes { Cabinet, Rosette }
 import ./rules/run { Run }
 import ./rules/runners { Breed, Field, Habit, ticks_per_second }
@@ -24,7 +24,7 @@ pub live cabinet = @saved.value
 
 // The player's own escape, and how far they've got with naming its habits. This tab keeps it until
 // the next round, so that a reload neither loses it nor gives a second try at the answers.
-data KeptEscape { code: Text, guesses: List<Habit?>, is_checked: Bool }
+data KeptEscape { code: Text, guesses: List<Habit?>, is_checked: Bool, calls: List<Call?> = [] }
 KeptEscape is Json
 
 live kept = storage.slot<KeptEscape?>("escape", none, area: :session)
@@ -90,18 +90,33 @@ fn keep_escape() {
   if @is_from_link or @phase != :escaped { return }
   clear_address()
   guesses = Breed.all.map(breed => @quiz.guess(breed))
-  @kept.set(KeptEscape { code: share.encode(@run), guesses, is_checked: @quiz.is_checked })
+  @kept.set(KeptEscape { code: share.encode(@run), guesses, is_checked: @quiz.is_checked, calls: @quiz.calls })
 }
 
 pub fn restore_escape() {
   escape = @kept.value else return
   @run = share.decode(escape.code) else return
   @phase = :escaped
+  restore_calls(escape.calls)
   for breed in Breed.all {
     if escape.guesses.get(Int(breed)) is some(some(habit)) { @quiz.choose(breed, habit) }
   }
 
   if escape.is_checked { check_guesses() }
+}
+
+// The calls are made again at the start of the chase, since none can be made after an escape. The
+// wrong ones go first, because a right one keeps its habit from every other dog.
+fn restore_calls(calls: [Call?]) {
+  var first_try = Run(@run.chase.park, @run.deal)
+  for is_right in [false, true] {
+    for breed in Breed.all {
+      if calls.get(Int(breed)) is some(some(made)) and made.is_right == is_right {
+        @quiz.choose(breed, made.habit)
+        @quiz.call(breed, edit first_try)
+      }
+    }
+  }
 }
 
 pub fn guess(breed: Breed, habit: Habit) {

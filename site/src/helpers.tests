@@ -42,12 +42,12 @@ pub fn drawn(tab: BrowserTab, selector: Str) -> Body {
   Body { position: point_of(x, y), heading: heading.to_int_clamped(0, 359) }
 }
 
-// Holds the arrow keys that are nearest to a heading, for two frames.
-pub fn steer(tab: BrowserTab, heading: Heading) {
+// Holds the arrow keys that are nearest to a heading, usually for two frames.
+pub fn steer(tab: BrowserTab, heading: Heading, time: Duration = 100ms) {
   arrows = [("right", 0), ("down", 90), ("left", 180), ("up", 270)]
   held = arrows.filter(((_, way)) => geometry.angle_between(way, heading) < 68)
   for (key, _) in held { tab.key_down(key) }
-  wait(100ms)
+  wait(time)
   for (key, _) in held { tab.key_up(key) }
 }
 

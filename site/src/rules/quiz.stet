@@ -1,4 +1,5 @@
 // What the player says about a deal: their guesses, their calls, and the check after an escape.
+import json { Json }
 import ./chase
 import ./geometry { Point }
 import ./habits
@@ -7,6 +8,7 @@ import ./runners { Breed, Dog, Field, Habit }
 
 // A guess that the player has committed to, and all that they were told about it.
 pub data Call { habit: Habit, is_right: Bool }
+pub Call is Json
 
 // There's room for a guess and a call for each breed, in the breeds' order.
 pub type Quiz {
