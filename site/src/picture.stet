@@ -39,12 +39,13 @@ pub fn fan() -> Text {
 pub fn between(from: Body, to: Body, blend: F64) -> Body {
   turn = (to.heading - from.heading + 180).floor_mod(360) - 180
   Body {
-    position: Point {
-      x: from.position.x + part(to.position.x - from.position.x, blend),
-      y: from.position.y + part(to.position.y - from.position.y, blend),
-    },
+    position: partway(from.position, to.position, blend),
     heading: (from.heading + part(turn, blend)).floor_mod(360),
   }
+}
+
+pub fn partway(from: Point, to: Point, blend: F64) -> Point {
+  Point { x: from.x + part(to.x - from.x, blend), y: from.y + part(to.y - from.y, blend) }
 }
 
 fn part(whole: Int, fraction: F64) -> Int { (F64(whole) * fraction).round().to_int_clamped() }

@@ -156,16 +156,17 @@ pub fn Quiz.answer(self, dog: Dog) -> Habit? {
 }
 
 pub fn Quiz.aim(self, dog: Dog, frame: Frame) -> Point? {
-  claim (result is not none) == @is_checked
+  claim (result is not none) == (@is_checked or @has_outfoxed(dog.breed))
 
-  if @is_checked { habits.aim(dog, frame.field, frame.exit, frame.edition) } else { none }
+  if not (@is_checked or @has_outfoxed(dog.breed)) { return none }
+  habits.aim(dog, frame.field, frame.exit, frame.edition)
 }
 
 // Where a dog would aim if its guess were true. It's for as long as the true aim is secret.
 pub fn Quiz.guessed_aim(self, dog: Dog, frame: Frame) -> Point? {
   claim never uses Dog.secret_habit
 
-  if @is_checked { return none }
+  if @is_checked or @has_outfoxed(dog.breed) { return none }
   habits.aim_by(try @guess(dog.breed), dog, frame.field, frame.exit, frame.edition)
 }
 

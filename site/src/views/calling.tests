@@ -5,6 +5,7 @@ import ../helpers {
 }
 import ../rules/links
 import ../rules/players
+import ../rules/runners { Habit }
 
 with test_tabs
 
@@ -41,6 +42,7 @@ test "a wrong call says only what the dog doesn't do, is never made again, and l
   expect tab.texts(css(".called")) == ["Doesn't copy"] and guesses(tab) == ["", "", "", ""]
   tab.click("Keep running")
   expect tab.texts(css(".pack .dalmatian .called")) == ["Doesn't copy"]
+  expect tab.count(css(".aim, .stars")) == 0
   lose_and_study(tab)
   tab.click("Try again")
   pause_and_study(tab)
@@ -67,6 +69,8 @@ test "a right call and a guess are both filled in after an escape, until a new d
   tab.click("Fifi: Cuts off")
   tab.click("Keep running")
   expect tab.texts(css(".pack .greyhound .called")) == ["Outfoxed: Runs straight"]
+  expect tab.count(css(".aim, .stars")) == 2
+    and tab.count(css(".greyhound .aim, .greyhound .stars")) == 2
   lose_and_study(tab)
 
   try_again_and_escape(tab)
@@ -81,6 +85,7 @@ test "a right call and a guess are both filled in after an escape, until a new d
   expect tab.is_visible("You named 4 of 4") and tab.count(css("nav .ribbon-insight.won")) == 1
 
   tab.click("Deal again here")
+  expect tab.count(css(".aim, .stars")) == 0
   tab.click("Run!")
   pause_and_study(tab)
   expect guesses(tab) == ["", "", "", ""] and tab.count(css(".called, .choices [disabled]")) == 0
@@ -124,13 +129,21 @@ test "a reload and a link both draw a chase with a call in it, and only the relo
     tab.reload()
   }
 
+  // Her aim is drawn all through the replay, and her stars from the moment of the call.
+  tab.click("Trace Dash")
+  for (moment, stars) in [("439", 0), ("440", 1)] {
+    tab.type("Moment", moment)
+    expect tab.count(css(".aim")) == 1 and tab.count(css(".poodle .aim")) == 1
+    expect tab.count(css(".stars")) == stars and tab.count(css(".poodle .stars")) == stars
+  }
+
   tab.click("Copy link")
   expect (tab.copied() else "").ends_with("/?escape={links.with_call}")
   tab.visit("/?escape={links.with_call}")
   for opened in [tab, open_tab("/?escape={links.with_call}", browser: "friend")] {
     expect drawn_curves(opened) == curves_of(run) and guesses(opened) == ["", "", "", ""]
     opened.type("Moment", "540")
-    expect opened.count(css(".called, .aim, .choices [disabled]")) == 0
+    expect opened.count(css(".called, .aim, .stars, .choices [disabled]")) == 0
   }
 }
 
@@ -140,4 +153,65 @@ test "an escape that was kept before there were calls still comes back" {
   tab.store(:session, "escape", kept.replace("CODE", links.second[0]))
   tab.reload()
   expect guesses(tab) == ["Copies", "", "", ""] and tab.count(css(".called")) == 0
+}
+
+fn spot(tab: BrowserTab, selector: Str) -> List<F64> {
+  helpers.numbers(tab, selector, "transform")[..2].map(n => n.round())
+}
+
+test "with all four outfoxed, four aims are drawn, and an unsteered fox is caught just as before" {
+  set_time_limit(120s)
+  tab = first_deal_tab()
+  lose_and_study(tab)
+  first_try = drawn_curves(tab)
+  for i, breed in Breed.all { call(tab, breed.dog_name, words.habit_name(Habit.all[i])) }
+  tab.click("Trace Dash")
+  tab.type("Moment", "0")
+  expect tab.count(css(".aim")) == 4 and tab.count(css(".guessed-aim")) == 0
+
+  tab.click("Try again")
+  expect tab.texts(css(".chasing")) == List.filled(4, "Chasing you")
+  expect Breed.all.map(breed => spot(tab, ".{breed.name} .aim"))
+    == [[400.0, 320.0], [640.0, 320.0], [547.0, 221.0], [196.0, 543.0]]
+  wait(3s)
+  expect spot(tab, ".greyhound .aim") == spot(tab, ".fox") and spot(tab, ".fox")[0] > 600.0
+  for breed in Breed.all {
+    expect spot(tab, ".{breed.name} .stars") == spot(tab, ".dog.{breed.name}")
+  }
+
+  wait(10s)
+  expect tab.is_visible("Fifi got the ball back")
+  tab.click("Study the tracks")
+  expect drawn_curves(tab) == first_try and tab.attribute("Moment", "max") == "326"
+}
+
+test "in every deal, the page says the same things but for whether the call was right" {
+  set_time_limit(300s)
+  tab = helpers.muted_tab()
+  var deals = Set<Int>(), before = Set<Text>(), after = Set<(Bool, Text)>()
+  while deals.size < 24 {
+    tab.click("Puppy Green, 0 rosettes")
+    deal = helpers.watch_deal(tab)
+    if deals.has(deal) { continue }
+    deals.add(deal)
+    pause_and_study(tab)
+    for i, breed in Breed.all {
+      tab.click("{breed.dog_name}: {words.habit_name(Habit.all[i])}")
+    }
+
+    tab.click("Trace Fifi")
+    tab.type("Moment", "0")
+    before.add(tab.screen())
+    call(tab, "Dash", "Runs straight")
+
+    // Dash runs straight in every fourth deal.
+    is_right = deal % 4 == 0
+    expect tab.count(css(".aim")) == if is_right { 1 } else { 0 }
+    expect spot(tab, ".guessed-aim") == [547.0, 221.0]
+    studying = tab.screen()
+    tab.click("Keep running")
+    after.add((is_right, studying + tab.screen()))
+  }
+
+  expect before.size == 1 and after.size == 2
 }

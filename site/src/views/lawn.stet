@@ -1,15 +1,21 @@
 // Everything in the park that changes during a chase. It's drawn over the scenery.
 import ./animals
+import ./marks { Aim, Stars }
 import ../picture
+import ../rules/geometry { Point, pixel }
+import ../rules/quiz { Quiz }
 import ../rules/run { Run, Switch }
 import ../rules/park { Gate }
-import ../rules/runners { Body, Dog, Runner }
+import ../rules/runners { Body, Breed, Dog, Runner }
 import ../words
 
 const trail_ticks = 110
 const callout_ticks = 36
 
-pub view Lawn(run: Run, blend: F64) {
+// An aim that moves further than this in a tick has jumped, and was never anywhere in between.
+const longest_glide = 40 * pixel
+
+pub view Lawn(run: Run, quiz: Quiz, blend: F64) {
   <svg class="lawn" viewBox={picture.view_box} role="img" aria-label="The park">
     for i, gate in run.chase.course.gates key i {
       <GateSign
@@ -24,9 +30,14 @@ pub view Lawn(run: Run, blend: F64) {
       <GroundMarks run={run} dog={dog} blend={blend}/>
     }
     for dog in run.chase.field.dogs key dog.breed {
-      <Chaser dog={dog} body={shown(run, :dog(dog.breed), blend)}/>
+      body = shown(run, :dog(dog.breed), blend)
+      if quiz.has_outfoxed(dog.breed) { <g class="{dog.breed.name}"><Stars around={body.position}/></g> }
+      <Chaser dog={dog} body={body}/>
     }
     <Player body={shown(run, :fox, blend)} exit={run.chase.exit()}/>
+    for breed in Breed.all {
+      if shown_aim(run, quiz, breed, blend) is some(aim) { <g class="{breed.name}"><Aim point={aim}/></g> }
+    }
     for switch in run.switches key (switch.tick, switch.breed) {
       if run.chase.ticks < switch.tick + callout_ticks { <Callout switch={switch}/> }
     }
@@ -36,6 +47,14 @@ pub view Lawn(run: Run, blend: F64) {
 fn shown(run: Run, runner: Runner, blend: F64) -> Body {
   before = run.frames[max(run.chase.ticks - 1, 0)].field
   picture.between(before.body(runner), run.chase.field.body(runner), blend)
+}
+
+fn shown_aim(run: Run, quiz: Quiz, breed: Breed, blend: F64) -> Point? {
+  before = run.frames[max(run.chase.ticks - 1, 0)]
+  now = run.frames[run.chase.ticks]
+  from = try quiz.aim(before.field.dog(breed), before)
+  to = try quiz.aim(now.field.dog(breed), now)
+  if from.is_within(longest_glide, to) { picture.partway(from, to, blend) } else { to }
 }
 
 view GateSign(gate: Gate, label: Str, is_passed: Bool, is_next: Bool) {

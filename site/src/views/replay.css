@@ -2,7 +2,7 @@
 .snapshot { position: absolute; inset: 0; width: 100%; background: rgb(255 252 243 / 0.62); will-change: transform; }
 .exit { fill: rgb(255 210 62 / 0.4); stroke: #e6b412; stroke-width: 2; }
 .dimmed { opacity: 0.5; }
-.to-target, .nose, .aim { fill: none; stroke: var(--ink); stroke-width: 2; stroke-linecap: round; }
+.to-target, .nose { fill: none; stroke: var(--ink); stroke-width: 2; stroke-linecap: round; }
 .to-target { stroke-dasharray: 5 6; }
 .nose { stroke-width: 7; opacity: 0.35; }
 

@@ -1,7 +1,7 @@
 // One moment of a chase, drawn over its curves, and the controls that choose the moment.
 import icons { Icon }
 import ./animals
-import ./marks { GuessedAim }
+import ./marks { Aim, GuessedAim, Stars }
 import ../picture
 import ../rules/geometry { pixel }
 import ../rules/quiz { Quiz }
@@ -16,10 +16,11 @@ pub view Snapshot(frame: Frame, spotlight: Breed?, quiz: Quiz) {
     <circle class="exit" r="24" transform={picture.at(frame.exit)}/>
     for dog in frame.field.dogs key dog.breed {
       is_lit = (spotlight else dog.breed) == dog.breed
+      is_known = quiz.has_outfoxed(dog.breed)
       <g class="{dog.breed.name}" class.dimmed={not is_lit}>
-        if is_lit {
-          <Evidence dog={dog} frame={frame} quiz={quiz}/>
-        }
+        if is_lit { <Evidence dog={dog} frame={frame}/> }
+        if (is_lit or is_known) and quiz.aim(dog, frame) is some(aim) { <Aim point={aim}/> }
+        if is_known and dog.is_outfoxed { <Stars around={dog.body.position}/> }
         <g class="dog" transform={picture.placement(dog.body)}><animals.Dog breed={dog.breed}/></g>
       </g>
     }
@@ -31,17 +32,11 @@ pub view Snapshot(frame: Frame, spotlight: Breed?, quiz: Quiz) {
 }
 
 // A habit shows in the difference between where a dog's target is and where its nose points.
-view Evidence(dog: Dog, frame: Frame, quiz: Quiz) {
+view Evidence(dog: Dog, frame: Frame) {
   here = dog.body.position
 
   <path class="to-target" d={picture.line_through([here, frame.field.body(dog.target).position])}/>
   <path class="nose" d={picture.line_through([here, here.moved(dog.body.heading, nose_line)])}/>
-  if quiz.aim(dog, frame) is some(aim) {
-    <g class="aim" transform={picture.at(aim)}>
-      <circle r="9"/>
-      <path d="M -14 0 H 14 M 0 -14 V 14"/>
-    </g>
-  }
 }
 
 pub view Scrubber(edit tick: Size, last: Size) {

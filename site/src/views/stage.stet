@@ -19,7 +19,7 @@ pub view Stage() {
         on.pointermove={controls.point(event)}
       >
         <Scenery place={game.run.chase.park}/>
-        <Lawn run={game.run} blend={game.blend}/>
+        <Lawn run={game.run} quiz={game.quiz} blend={game.blend}/>
       </div>
       if game.phase == :running and game.run.spiral_ticks > 0 {
         <SpiralMeter ticks={game.run.spiral_ticks}/>
