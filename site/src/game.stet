@@ -90,7 +90,12 @@ fn keep_escape() {
   if @is_from_link or @phase != :escaped { return }
   clear_address()
   guesses = Breed.all.map(breed => @quiz.guess(breed))
-  @kept.set(KeptEscape { code: share.encode(@run), guesses, is_checked: @quiz.is_checked, calls: @quiz.calls })
+  @kept.set(KeptEscape {
+    code: share.encode(@run),
+    guesses,
+    is_checked: @quiz.is_checked,
+    calls: @quiz.calls,
+  })
 }
 
 pub fn restore_escape() {

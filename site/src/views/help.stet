@@ -19,7 +19,8 @@ pub view Help(children: view(), on.close) {
       <p>
         "A dog with a red fan is chasing you, and will take the ball if you get under its nose. "
         "Cross the fan sideways, and it goes after the closest dog instead. "
-        "But cross a white fan, and that dog is after you again. Dogs distract each other that way too. "
+        "But cross a white fan, and that dog is after you again, unless it's outfoxed. "
+        "Dogs distract each other that way too. "
         "After each switch, a dog's fan goes for a moment while it does a double take."
       </p>
       <p>"Keep all four chasing each other for three seconds, and you've made a spiral."</p>
@@ -28,6 +29,17 @@ pub view Help(children: view(), on.close) {
         "Each dog is secretly dealt one of these. When you escape, you'll be asked who had which."
       </p>
       <HabitGuide/>
+      <h3>"Call a habit"</h3>
+      <p>
+        "After a pause or a loss, choose “Study the tracks”. Guesses are free: give a dog a habit, "
+        "trace it and replay, and you'll see where it would aim. When you're sure, press “Call it”. "
+        "Each dog can be called once in a deal, and trying again keeps your calls."
+      </p>
+      <p>
+        "A right call outfoxes the dog. It gets a ring of stars, crosshairs show its aim, and once it's "
+        "chasing another dog it never comes back to you. Until then, it can still take the ball. "
+        "After a wrong call, you can't win the Insight rosette in that deal."
+      </p>
       children()
     </div>
   </dialog.Dialog>

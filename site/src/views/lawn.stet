@@ -31,12 +31,16 @@ pub view Lawn(run: Run, quiz: Quiz, blend: F64) {
     }
     for dog in run.chase.field.dogs key dog.breed {
       body = shown(run, :dog(dog.breed), blend)
-      if quiz.has_outfoxed(dog.breed) { <g class="{dog.breed.name}"><Stars around={body.position}/></g> }
+      if quiz.has_outfoxed(dog.breed) {
+        <g class="{dog.breed.name}"><Stars around={body.position}/></g>
+      }
       <Chaser dog={dog} body={body}/>
     }
     <Player body={shown(run, :fox, blend)} exit={run.chase.exit()}/>
     for breed in Breed.all {
-      if shown_aim(run, quiz, breed, blend) is some(aim) { <g class="{breed.name}"><Aim point={aim}/></g> }
+      if shown_aim(run, quiz, breed, blend) is some(aim) {
+        <g class="{breed.name}"><Aim point={aim}/></g>
+      }
     }
     for switch in run.switches key (switch.tick, switch.breed) {
       if run.chase.ticks < switch.tick + callout_ticks { <Callout switch={switch}/> }

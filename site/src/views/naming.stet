@@ -67,7 +67,9 @@ view Question(dog: Dog, edit spotlight: Breed?) {
       >
         <Icon name={icons.search}/> "Trace"
       </button>
-      if game.phase == :studying and game.quiz.call_of(dog.breed) is none { <CallButton breed={dog.breed}/> }
+      if game.phase == :studying and game.quiz.call_of(dog.breed) is none {
+        <CallButton breed={dog.breed}/>
+      }
     </div>
     if game.quiz.is_checked { <Answer dog={dog}/> } else { <Choices breed={dog.breed}/> }
     <Called breed={dog.breed}/>

@@ -52,8 +52,11 @@
 
 @keyframes appear { from { opacity: 0; scale: 0.85; } }
 
+@media (max-height: 480px), (max-width: 380px) {
+  .notice { gap: 6px; padding: 12px; }
+}
+
 /* A phone on its side has no room in the park for the diagram. */
 @media (max-height: 480px) {
-  .notice { padding: 12px; }
   .notice :global(svg) { display: none; }
 }

@@ -77,6 +77,9 @@ view Welcome() {
     </p>
     <BrushDiagram/>
     <p>"Swerve " <b>"across a dog's red fan"</b> " to send it after another dog."</p>
+    <p>
+      "Pause to study the tracks, and " <b>"call a dog's habit"</b> " to keep it from coming back."
+    </p>
     <small>"Steer with the pointer, a finger or the arrow keys."</small>
   </Card>
 }

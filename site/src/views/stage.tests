@@ -102,3 +102,29 @@ test "on a phone, the whole park is in view after studying" {
     }
   }
 }
+
+test "the first card and the help both tell of calling" {
+  tab = helpers.muted_tab()
+  expect tab.has_text(css(".notice"), "call a dog's habit")
+  tab.click("Help")
+  for said in ["Study the tracks", "Call it", "once in a deal", "outfoxes", "Insight"] {
+    expect tab.has_text(css("dialog"), said)
+  }
+}
+
+test "on a phone, each card fits over the park" {
+  set_time_limit(120s)
+  tab = helpers.muted_tab()
+  for button in ["Run!", "Keep running", "Try again"] {
+    for (width, height) in [(320, 568), (390, 660), (568, 320), (844, 340)] {
+      tab.resize(width, height)
+      expect helpers.is_inside(tab, ".notice", ".stage")
+    }
+
+    tab.click(button)
+    if button == "Run!" { tab.click("Pause") }
+    if button == "Keep running" {
+      expect test_tabs.becomes_true(120s, () => tab.is_visible("Try again"))
+    }
+  }
+}

@@ -45,7 +45,11 @@ pub view Study(run: Run) {
     <p class="legend">
       if @is_replaying {
         "A dashed line joins a dog to its target, a thick one is the way it faces, and the next gate is yellow."
-        if game.quiz.is_checked { " The crosshairs are its aim." }
+        if game.quiz.is_checked {
+          " The crosshairs are its aim."
+        } else if Breed.all.any(breed => game.quiz.has_outfoxed(breed)) {
+          " Crosshairs are an outfoxed dog's aim."
+        }
       } else {
         "The dots are the fox. Fine lines join a dog to its target, and a ring marks a change of target."
       }
