@@ -16,15 +16,21 @@ pub view Snapshot(frame: Frame, spotlight: Breed?, quiz: Quiz) {
     <circle class="exit" r="24" transform={picture.at(frame.exit)}/>
     for dog in frame.field.dogs key dog.breed {
       is_lit = (spotlight else dog.breed) == dog.breed
-      is_known = quiz.has_outfoxed(dog.breed)
       <g class="{dog.breed.name}" class.dimmed={not is_lit}>
         if is_lit { <Evidence dog={dog} frame={frame}/> }
-        if (is_lit or is_known) and quiz.aim(dog, frame) is some(aim) { <Aim point={aim}/> }
-        if is_known and dog.is_outfoxed { <Stars around={dog.body.position}/> }
+        if quiz.has_outfoxed(dog.breed) and dog.is_outfoxed { <Stars around={dog.body.position}/> }
         <g class="dog" transform={picture.placement(dog.body)}><animals.Dog breed={dog.breed}/></g>
       </g>
     }
     <g class="fox" transform={picture.placement(frame.field.fox)}><animals.Fox/></g>
+    // An aim is often right on a runner, so these go on top.
+    for dog in frame.field.dogs key dog.breed {
+      aim = quiz.aim(dog, frame) else continue
+      is_lit = (spotlight else dog.breed) == dog.breed
+      if is_lit or quiz.has_outfoxed(dog.breed) {
+        <g class="{dog.breed.name}" class.dimmed={not is_lit}><Aim point={aim}/></g>
+      }
+    }
     if spotlight is some(breed) and quiz.guessed_aim(frame.field.dog(breed), frame) is some(aim) {
       <g class="{breed.name}"><GuessedAim point={aim}/></g>
     }
