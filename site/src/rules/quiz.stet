@@ -131,7 +131,12 @@ pub fn Quiz.another_try(self, last: Run) -> Run {
   claim @agrees_with(result)
 
   var run = Run(last.chase.park, last.deal)
-  for breed in Breed.all {
+  for at, breed in Breed.all {
+    invariant run.chase.outcome is none
+    invariant every i, dog in run.chase.field.dogs {
+      dog.is_outfoxed == (i < at and @has_outfoxed(dog.breed))
+    }
+
     if @has_outfoxed(breed) { run.outfox(breed) }
   }
 
