@@ -10,13 +10,15 @@ pub view CallButton(breed: Breed) {
     class="small"
     aria-label="{breed.dog_name}: Call it"
     disabled={game.quiz.guess(breed) is none}
-    on.click={await ask_to_call(breed)}
+    on.click={ask_to_call(breed)}
   >
     "Call it"
   </button>
 }
 
-fn ask_to_call(breed: Breed) {
+action ask_to_call(breed: Breed) {
+  skip if running
+
   habit = game.quiz.guess(breed) else return
   name = breed.dog_name
   question = "Call {name} “{words.habit_name(habit)}”?"

@@ -215,3 +215,13 @@ test "in every deal, the page says the same things but for whether the call was 
 
   expect before.size == 1 and after.size == 2
 }
+
+test "Enter pressed twice makes no call, and the keys alone can then make one" {
+  tab = helpers.running_tab()
+  pause_and_study(tab)
+  tab.press_in("Fifi: Runs straight", "enter")
+  for key in ["shift+tab", "enter", "enter"] { tab.press(key) }
+  expect tab.count(css(".called")) == 0 and tab.is_focused("Fifi: Call it")
+  for key in ["enter", "tab", "enter"] { tab.press(key) }
+  expect tab.is_focused(css(".poodle .called"))
+}

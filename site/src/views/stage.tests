@@ -128,3 +128,12 @@ test "on a phone, each card fits over the park" {
     }
   }
 }
+
+test "clicking about at random while studying never breaks the page" {
+  set_time_limit(180s)
+  tab = helpers.running_tab()
+  wait(1s)
+  pause_and_study(tab)
+  helpers.call(tab, "Dash", "Copies")
+  tab.run_random_steps(40)
+}

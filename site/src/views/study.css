@@ -1,5 +1,6 @@
 .study { container-type: inline-size; }
 .sheet :global(.zoomable-frame) { overflow: hidden; border-radius: 16px; box-shadow: 0 3px 14px rgb(70 50 10 / 0.22); }
+.sheet :global(.zoomable-frame:focus-visible) { outline-offset: 2px; }
 .sheet .board { width: 100cqw; border-radius: 0; box-shadow: none; }
 
 /* The zoom buttons go under the drawing, where they cover none of it. */
