@@ -307,6 +307,18 @@ test "running out of time says so, and wins nothing" {
   expect tab.is_visible("Puppy Green, 0 rosettes")
 }
 
+test "a whole minute's tracks can be studied, and a dog called from them" {
+  set_time_limit(180s)
+  tab = lost_tab(:locked_in)
+  tab.click("Study the tracks")
+  curves = helpers.drawn_curves(tab)
+  expect curves.all(curve => curve.size == 2401)
+  helpers.call(tab, "Dash", "Copies")
+  tab.click("Replay")
+  wait(61s)
+  expect tab.value("Moment") == "2400" and helpers.drawn_curves(tab) == curves
+}
+
 test "losing the ball names the dog that took it" {
   set_time_limit(180s)
   (breed, name) = each((Breed.dalmatian, "Domino"), (Breed.poodle, "Fifi"))

@@ -137,3 +137,25 @@ test "clicking about at random while studying never breaks the page" {
   helpers.call(tab, "Dash", "Copies")
   tab.run_random_steps(40)
 }
+
+test "on a phone, a replay shows the whole of a fox at the fence, and a finger can make a call" {
+  set_time_limit(120s)
+  tab = test_tabs.open_blank_tab()
+  tab.add_touch_screen()
+  tab.resize(320, 568)
+  tab.visit("/")
+  tab.set_frame_rate(10)
+  tab.tap("Run!")
+  wait(5200ms)
+  for button in ["Pause", "Study the tracks", "Domino: Runs straight", "Trace Domino"] {
+    tab.tap(button)
+  }
+
+  tab.type("Moment", "130")
+  expect drawn(tab, ".fox").position.x == 94_000
+  expect [".fox", ".guessed-aim"].all(part => helpers.is_inside(tab, part, ".board"))
+  expect not tab.overflows_horizontally(css("html"))
+  tab.tap("Domino: Call it")
+  tab.tap(css("dialog button", text: "Call it"))
+  expect helpers.is_in_view(tab, ".dalmatian .called", 320, 568)
+}
