@@ -31,6 +31,9 @@ claim never uses Dog.new except [Chase.new]
 claim never uses Quiz.call except [game.call, game.restore_escape]
 claim before game.call(_) { dialog.confirm returned true }
 
+// A dog is outfoxed only by a call, or by playing again a chase that had one.
+claim never uses Dog.outfoxed except [Quiz.call, Quiz.another_try, share.decode]
+
 type Shortcut = pause | mute | help
 
 live commands = [
