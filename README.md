@@ -2,9 +2,9 @@
 
 You're a fox with a stolen ball, and four dogs want it back. One runs straight at its target, one aims ahead, one cuts off the exit and one copies whoever is closest, and those habits are dealt in secret.
 
-Take the gates in order, and get out within a minute. Steer with the pointer, a finger, the arrow keys or W, A, S and D. P pauses, M mutes and ? opens the help. **Swerve across the red fan in front of a dog,** and it goes after another dog. Do that to all four, and they spiral.
+Take the gates in order, and get out within a minute. Steer with the pointer, a finger, the arrow keys or W, A, S and D. P pauses, M mutes and ? opens the help. **Swerve across the red fan in front of a dog,** and it goes after another dog. Do that to all four, and they spiral. Pause to study the tracks, and **call a dog's habit** to keep it from coming back.
 
-An escape leaves a drawing of the pursuit curves. Trace a dog or replay the chase, and then name each habit. You can save the drawing as an SVG file, or copy a link on which a friend can try to name them. The tab keeps your escape and your answers through a reload, until you start another round or close it. There are five parks, with faster dogs in each, and three rosettes to win in every park, which are kept in the browser.
+An escape leaves a drawing of the pursuit curves. Trace a dog or replay the chase, and then name each habit. You can save the drawing as an SVG file, or copy a link on which a friend can try to name them. The tab keeps your escape, your calls and your answers through a reload, until you start another round or close it. There are five parks, with faster dogs in each, and three rosettes to win in every park, which are kept in the browser.
 
 It's HTML and SVG, written in Stet. Stet's pages are experimental, and this one has been tried only in Chromium.
 
@@ -18,7 +18,7 @@ It's HTML and SVG, written in Stet. Stet's pages are experimental, and this one 
 - **Studying.** "Study the tracks", on the pause and loss cards, shows the try so far as an escape is shown, with no saving or link. The clock stays stopped. You can try again from there, or keep running if you'd only paused.
 - **Guesses** are free, and can be changed. In a replay before the answers are checked, a traced dog shows where it would aim if its guess were true.
 - **Calls.** While you're studying, and not after an escape, "Call it" says what's at stake, and commits a dog's guess if you agree. Each dog can be called once in a deal, and a call can't be taken back.
-- **A right call outfoxes the dog.** Its habit stays its guess, and can't go to another dog. From the next tick, the fox can't draw it back once it's chasing another dog. Other dogs still draw it, and while it's chasing the fox it's brushed and takes the ball as usual. Its aim is drawn in the chase, and all through a replay, where it's marked as outfoxed from the moment of the call.
+- **A right call outfoxes the dog.** Its habit stays its guess, and can't go to another dog. From the next tick, the fox can't draw it back once it's chasing another dog. Other dogs still draw it, and while it's chasing the fox it's brushed and takes the ball as usual. Its aim is drawn in the chase and all through a replay, and it has a ring of stars from the moment of the call.
 - **A wrong call** clears the guess, rules that habit out for that dog, and loses Insight for the deal. The dog chases as before.
 - **Trying again** keeps the guesses and calls, and so does an escape. A new deal clears them. A reload keeps them with an escape, and before one it deals again.
 - **A link** draws the chase that was run, whenever its calls were made, and shows none of the guesses or calls.
@@ -36,7 +36,7 @@ Hedges slow everyone, the dogs set off two seconds apart, and time slows while a
 
 The owner has settled these three. A link is offered before the habits are named, though a player can then look up their own answers in another tab. The way out counts from either side, like every gate. A new round is dealt at random, so one in 24 repeats the last.
 
-A link holds the fox's turns and not the curves, so it's played again by the edition of the rules that it was made with, and a change to how anyone moves needs a new edition (site/src/rules/habits.stet). New rounds go by the second. In a link from the first, the dog that runs straight keeps its aim 20 pixels off the fence, as the other three always do.
+A link holds the fox's turns and the tick at which each dog was outfoxed, and not the curves. So it's played again by the edition of the rules that it was made with, and a change to how anyone moves needs a new edition (site/src/rules/habits.stet). New rounds go by the second. In a link from the first, the dog that runs straight keeps its aim 20 pixels off the fence, as the other three always do. Calls needed no new edition, since a link with none plays as it always did.
 
 ## The rules
 
@@ -47,7 +47,8 @@ These hold of every tick, in every park, however the fox is steered (`Chase` and
 - Every dog has exactly one target, which is never itself, and keeps the habit that it was dealt. Each deal gives out all four.
 - A dog switches targets only when another runner moves across its fan.
 - No dog moves further in a tick than its breed's speed, or turns more than its breed's limit.
-- A brush always turns a chaser onto the closest dog, and any other new runner that crosses always draws a dog after it, or after one that crossed with it. The exception is a double take, which lasts ¾ of a second, and in which a dog neither switches nor takes the ball.
+- A brush always turns a chaser onto the closest dog, and any other new runner that crosses always draws a dog after it, or after one that crossed with it. The exceptions are the next rule, and a double take, which lasts ¾ of a second, and in which a dog neither switches nor takes the ball.
+- An outfoxed dog stays outfoxed, and once it's chasing another dog, it never chases the fox again in that try. That's proved of the whole recording too.
 - Outside a double take, a dog takes the ball exactly when it's chasing the fox, and the fox is in its fan, within 24 pixels and not crossing. An escape on the same tick wins.
 - A gate counts only if it's the next one and the fox goes between its posts, and it's an escape exactly when all have counted. Otherwise the park closes after a minute. A chase that has ended never changes.
 - The dogs set off two seconds apart, and then run at the park's pace unless the fence is in the way. Each park's pace is higher than the one before, a hedge slows everyone, and nobody gets outside the fence.
@@ -56,7 +57,9 @@ These hold of every tick, in every park, however the fox is steered (`Chase` and
 
 It's also proved that no habit is named for two dogs, that guesses can be checked exactly when there are four and can't be changed afterward, and that the score counts the right ones. Each rosette is earned exactly by its rule, adding one neither loses nor adds another, and a link opens nothing but an escape.
 
-**The secret.** The quiz is proved to give no habit, aim or score until it's checked. The compiler refuses any view, handler or task that asks a dog for its habit in another way, makes up a dog to compare it with, or looks up what a deal holds (the claims in site/src/app.stet). It doesn't stop code from showing the deal's number, from comparing whole chases, or from checking a full set of guesses before the player asks.
+**Calls** (quiz.stet). It's proved that a call is judged by the real deal, is refused after an escape, and moves nobody and changes no target. Nothing that's done to a quiz takes a call back or makes it twice. A right call stays its dog's guess, and a wrong one is never that dog's guess again. The dogs that are outfoxed after a call, or at the start of another try, are just those that were called rightly. The page makes a new call only after a yes in a dialog. That the page keeps one quiz for a whole deal, and brings its calls back after a reload, is only tested.
+
+**The secret.** Until it's checked, the quiz is proved to give no answer or score, and a true aim only for a dog that's been called rightly. A call fills in no guess, and a guessed aim never reads a dog's real habit. The compiler refuses any view, handler or task that asks a dog for its habit in another way, makes up a dog to compare it with, or looks up what a deal holds (the claims in site/src/app.stet). It doesn't stop code from showing the deal's number, from comparing whole chases, from checking a full set of guesses before the player asks, or from trying out calls in a made-up kept escape.
 
 The secret isn't safe from a player who wants to cheat. A link holds the deal's number, and the same number always has the same answers.
 
@@ -67,13 +70,13 @@ The secret isn't safe from a player who wants to cheat. A link holds the deal's 
 - That geometry. The speeds, turns, switches and gates of whole rounds are measured again in floats from the recorded positions.
 - Where the other three habits aim, and that no two deals are alike.
 - That every park can be escaped with every deal, by an automatic player.
-- Counting brushes, timing a spiral, that a link brings back the same escape, and that ten links from the two editions still draw the same curves.
-- That new rounds go by the second edition and bring all 24 deals, that trying again keeps the deal, and that the page's text is the same for every deal, as a chase starts and while the habits are being named.
-- The clock: the countdown, pausing, slow motion and stalls.
-- That your own escape and answers are the same after a reload, or after a visit to a friend's link. Answers to a friend's link aren't kept.
+- Counting brushes, timing a spiral, that a link brings back the same escape whenever its calls were made, and shows none of them, and that eleven links from the two editions still draw the same curves.
+- That new rounds go by the second edition and bring all 24 deals, that trying again keeps the deal, and that the page's text is the same for every deal, as a chase starts, while the habits are being named, and after a call, but for whether it was right.
+- The clock: the countdown, pausing, studying, slow motion and stalls.
+- That your own escape, calls and answers are the same after a reload, or after a visit to a friend's link. Answers to a friend's link aren't kept.
 - That a rosette goes to the right park, isn't won from a link, and doesn't wipe out another tab's.
-- That the whole park is in view during a chase, in 80 shapes of window.
-- What the page shows and does, including the keys, the word at a switch, each ending's card, and where the gates, hedges and fans are drawn. One test escapes by the keys, works out the habits from the drawn curves alone, and names them.
+- That the whole park is in view during a chase, in 80 shapes of window, that a fox at the fence is drawn whole, and that the zoom buttons cover none of the drawing.
+- What the page shows and does, including the keys, the word at a switch, each ending's card, studying and calling by the keys and by touch, and where the gates, hedges, fans, aims and stars are drawn. One test escapes by the keys, works out the habits from the drawn curves alone, and names them.
 
 ### Not checked
 
