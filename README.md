@@ -16,7 +16,7 @@ It's HTML and SVG, written in Stet. Stet's pages are experimental, and this one 
 ## Studying and calling
 
 - **Studying.** "Study the tracks", on the pause and loss cards, shows the try so far as an escape is shown, with no saving or link. The clock stays stopped. You can try again from there, or keep running if you'd only paused.
-- **Guesses** are free, and can be changed. In a replay before the answers are checked, a traced dog shows where it would aim if its guess were true.
+- **Guesses** are free, and can be changed. In a replay before the answers are checked, a traced dog shows where it would aim if its guess were true. While you're studying and the traced dog has a guess, the last moment is shown like any other. After an escape, it's the curves alone.
 - **Calls.** While you're studying, and not after an escape, "Call it" says what's at stake, and commits a dog's guess if you agree. Each dog can be called once in a deal, and a call can't be taken back.
 - **A right call outfoxes the dog.** Its habit stays its guess, and can't go to another dog. From the next tick, the fox can't draw it back once it's chasing another dog. Other dogs still draw it, and while it's chasing the fox it's brushed and takes the ball as usual. Its aim is drawn in the chase and all through a replay, and it has a ring of stars from the moment of the call.
 - **A wrong call** clears the guess, rules that habit out for that dog, and loses Insight for the deal. The dog chases as before.
@@ -24,6 +24,14 @@ It's HTML and SVG, written in Stet. Stet's pages are experimental, and this one 
 - **A link** draws the chase that was run, whenever its calls were made, and shows none of the guesses or calls.
 
 Until the answers are checked, the page tells nothing of the deal beyond whether each call was right.
+
+## The saved drawing
+
+- **The file** is one SVG that needs nothing else, and is the same from any window. It has the whole park and the whole curves, whatever the zoom or the moment, with no runners or aims. Tracing a dog dims the other dogs' curves in it. Saving changes nothing on the page.
+- **A band below the park,** which only the file has, gives the title, the page's three figures, a key, and a line on the fine lines and the rings. The key has the fox and then each dog, with a sample of its curve, and is never dimmed.
+- **A dog's entry gives its real habit,** and never a guess. Until the answers are checked, only a dog that's been called rightly has one, and the others have just their names.
+
+**A question for the owner.** The ticket has every dog's entry give its habit, but "Save drawing" is offered before the answers are checked, when the file would give them away. So the secret comes first there. Should a file that's saved that early give all four habits anyway?
 
 ## How the brief was read
 
