@@ -28,6 +28,11 @@ pub fn numbers(tab: BrowserTab, selector: Str, attribute: Str) -> List<F64> {
   text.replace("(", " ").replace(")", " ").split(' ').list().filter_map(word => word.to_float())
 }
 
+// Where something is drawn, to the nearest pixel.
+pub fn spot(tab: BrowserTab, selector: Str) -> List<F64> {
+  numbers(tab, selector, "transform")[..2].map(n => n.round())
+}
+
 pub fn point_of(x: F64, y: F64) -> Point {
   Point { x: (x * 100.0).round().to_int_clamped(), y: (y * 100.0).round().to_int_clamped() }
 }

@@ -1,7 +1,7 @@
 import test_tabs { BrowserTab, css, open_tab, wait }
 import ../helpers {
   call, curves_of, drawn_curves, escape_from, first_deal_tab, guesses, lose_and_study,
-  pause_and_study,
+  pause_and_study, spot,
 }
 import ../rules/links
 import ../rules/players
@@ -153,10 +153,6 @@ test "an escape that was kept before there were calls still comes back" {
   tab.store(:session, "escape", kept.replace("CODE", links.second[0]))
   tab.reload()
   expect guesses(tab) == ["Copies", "", "", ""] and tab.count(css(".called")) == 0
-}
-
-fn spot(tab: BrowserTab, selector: Str) -> List<F64> {
-  helpers.numbers(tab, selector, "transform")[..2].map(n => n.round())
 }
 
 test "with all four outfoxed, four aims are drawn, and an unsteered fox is caught just as before" {

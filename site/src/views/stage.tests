@@ -1,7 +1,7 @@
 // Leaving the park to study the tracks, and coming back to it.
 import test_tabs { css, wait }
 import ../helpers {
-  curves_of, drawn, drawn_curves, first_deal_tab, guesses, lose_and_study, pause_and_study,
+  curves_of, drawn, drawn_curves, first_deal_tab, guesses, lose_and_study, pause_and_study, spot,
 }
 import ../rules/run { Run }
 
@@ -30,6 +30,35 @@ test "a loss can be studied up to its last tick, but not checked, saved or linke
   // There's nothing to carry on with.
   tab.press("p")
   expect tab.is_visible("Tracks on Puppy Green")
+}
+
+test "while studying, the last moment shows the runners only if the traced dog has a guess" {
+  set_time_limit(120s)
+  tab = first_deal_tab()
+  lose_and_study(tab)
+  tab.click("Fifi: Copies")
+  tab.click("Trace Dash")
+  expect tab.count(css(".snapshot")) == 0
+  tab.click("Dash: Cuts off")
+  expect tab.value("Moment") == "326" and tab.count(css(".snapshot .dog")) == 4
+  expect spot(tab, ".fox") == [940.0, 320.0] and spot(tab, ".guessed-aim") == [835.0, 328.0]
+  expect tab.has_text(css(".legend"), "A dashed line joins a dog to its target")
+  tab.click("Trace Dash")
+  expect tab.count(css(".snapshot")) == 0 and tab.has_text(css(".legend"), "The dots are the fox")
+}
+
+test "at a pause's last moment, a right call shows the true aim, and a wrong one the curves alone" {
+  set_time_limit(120s)
+  tab = first_deal_tab()
+  pause_and_study(tab)
+  tab.click("Trace Dash")
+  helpers.call(tab, "Dash", "Runs straight")
+  expect spot(tab, ".aim") == spot(tab, ".fox") and tab.count(css(".guessed-aim")) == 0
+  tab.click("Trace Domino")
+  tab.click("Domino: Copies")
+  expect tab.count(css(".dalmatian .guessed-aim")) == 1
+  helpers.call(tab, "Domino", "Copies")
+  expect tab.count(css(".snapshot")) == 0
 }
 
 test "after two minutes of study and guesses, the chase goes on as it would have" {

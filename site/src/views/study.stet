@@ -13,9 +13,12 @@ pub view Study(run: Run) {
   var spotlight: Breed? = none
   var tick: Size = run.chase.ticks
   live has_escaped = run.chase.outcome == :escaped
+  live is_trying_guess =
+    game.phase == :studying and @spotlight is some(breed) and game.quiz.guess(breed) is not none
 
-  // A chase that was paused before its first tick has no curves, so it shows the runners.
-  live is_replaying = @tick < run.chase.ticks or @tick == 0
+  // The last moment is the curves alone, unless there's a guess to try against it. A chase that was
+  // paused before its first tick has no curves, so it shows the runners.
+  live is_replaying = @tick < run.chase.ticks or @is_trying_guess or @tick == 0
 
   <section id="study" class="study">
     <div class="bar">

@@ -408,3 +408,12 @@ test "after an escape, a right guess aims just where the answer then does" {
   expect numbers(tab, ".{breed.name} .aim", "transform") == guessed
   expect tab.count(css(".guessed-aim")) == 0
 }
+
+test "after an escape, the last moment is the curves alone, even if the traced dog has a guess" {
+  tab = sample_tab()
+  tab.click("Trace Dash")
+  tab.click("Dash: Cuts off")
+  expect tab.count(css(".snapshot")) == 0
+  tab.type("Moment", "768")
+  expect tab.count(css(".guessed-aim")) == 1
+}
