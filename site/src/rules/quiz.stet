@@ -2,7 +2,7 @@
 import json { Json }
 import ./chase
 import ./geometry { Point }
-import ./habits
+import ./habits { Deal }
 import ./run { Frame, Run }
 import ./runners { Breed, Dog, Field, Habit }
 
@@ -100,6 +100,8 @@ pub fn Quiz.call(edit self, breed: Breed, edit run: Run) {
     identical(self, old self) and identical(run, old run)
   }
 
+  claim if (old self).is_judged_by(old run.deal) { @is_judged_by(run.deal) }
+
   // It tells nothing more, since it fills in no guess and leaves the other dogs alone.
   claim @guess(breed) is none or @guess(breed) == old @guess(breed)
   claim every i in 0..4 {
@@ -118,6 +120,13 @@ pub fn Quiz.call(edit self, breed: Breed, edit run: Run) {
   is_right = habit == run.chase.field.dog(breed).secret_habit()
   @calls[Int(breed)] = Call { habit, is_right }
   if is_right { run.outfox(breed) } else { @guesses[Int(breed)] = none }
+}
+
+// Each call so far is marked right just if it's true of this deal.
+pub spec fn Quiz.is_judged_by(self, deal: Deal) -> Bool {
+  every i, made in @calls {
+    if made is some(call) { call.is_right == (call.habit == habits.dealt(deal)[i]) }
+  }
 }
 
 // The dogs that are outfoxed in a chase are just those that have been called rightly.
@@ -165,6 +174,19 @@ pub fn Quiz.aim(self, dog: Dog, frame: Frame) -> Point? {
 
   if not (@is_checked or @has_outfoxed(dog.breed)) { return none }
   habits.aim(dog, frame.field, frame.exit, frame.edition)
+}
+
+// A dog's habit, if the player has been told it, by the check or by a right call.
+pub fn Quiz.known_habit(self, breed: Breed, run: Run) -> Habit? {
+  claim (result is not none) == (@is_checked or @has_outfoxed(breed))
+
+  // It's never a habit that the dog doesn't have.
+  claim if result is some(habit) and (@is_checked or @is_judged_by(run.deal)) {
+    habit == habits.dealt(run.deal)[Int(breed)]
+  }
+
+  if @is_checked { return @answer(run.chase.field.dog(breed)) }
+  if @has_outfoxed(breed) { @guess(breed) } else { none }
 }
 
 // Where a dog would aim if its guess were true. It's for as long as the true aim is secret.

@@ -90,3 +90,15 @@ test "whatever has been guessed and called, all four can still be named rightly"
   quiz.check()
   expect quiz.score(run.chase.field) == 4
 }
+
+test "a habit is known from a right call or the check, and never from a guess" {
+  var quiz = quiz_of([:straight, :mimic, :cut_off, :lead]), run = Run(:green, 0)
+  quiz.call(:greyhound, edit run)
+  quiz.call(:dalmatian, edit run)
+  expect Breed.all.map(breed => quiz.known_habit(breed, run)) == [:straight, none, none, none]
+  quiz.choose(:dalmatian, :cut_off)
+  quiz.choose(:poodle, :mimic)
+  quiz.check()
+  expect Breed.all.map(breed => quiz.known_habit(breed, run))
+    == [:straight, :lead, :cut_off, :mimic]
+}
