@@ -160,3 +160,7 @@ pub fn call(tab: BrowserTab, dog: Str, habit: Str) {
   tab.click("{dog}: Call it")
   tab.click(css("dialog button", text: "Call it"))
 }
+
+pub fn name_habits(tab: BrowserTab, habits: List<Text>) {
+  for i, dog in ["Dash", "Domino", "Fifi", "Biscuit"] { tab.click("{dog}: {habits[i]}") }
+}

@@ -1,6 +1,10 @@
 // Wording that several parts of the page share.
 import ./rules/park { Course }
+import ./rules/run { Run }
 import ./rules/runners { Habit, Runner, ticks_per_second }
+
+pub const lines_and_rings =
+  "Fine lines join a dog to its target, and a ring marks a change of target."
 
 pub table habit_name(habit: Habit) -> Str {
   :straight => "Runs straight"
@@ -32,6 +36,16 @@ pub fn runner_name(runner: Runner) -> Text {
 
 pub fn gate_name(course: Course, index: Int) -> Text {
   if index == course.gates.size - 1 { "Out" } else { "{index + 1}" }
+}
+
+pub data Figure { key label: Text, value: Text }
+
+pub fn figures(run: Run) -> List<Figure> {
+  [
+    Figure { label: "Time", value: seconds(run.chase.ticks) },
+    Figure { label: "Brushes", value: "{run.brushes()}" },
+    Figure { label: "Longest spiral", value: seconds(run.longest_spiral) },
+  ]
 }
 
 // This rounds down, so that a spiral that fell just short doesn't look long enough.

@@ -27,3 +27,7 @@ pub const with_call = "2-green-0-aaaaadiiiiiiiiiiiiiiiiiiiiiiiiiiiiiiiiiiqqqqqni
 pub fn sample() -> Run {
   share.decode(first[2]) else panic("an old link no longer opens")
 }
+
+// An escape from Puppy Green in the first deal, and one from the park with the longest name.
+pub const green = "2-green-0-aaaaiiiiiiahiiiiijiiqjiiiiiiiimihiiiiiihhiiiihiiiigiiihiiihiajjqqqqqqqqqqqqqqqqqliiiiiiihjaiiiiiijiipiiiiiiiiiqhiiiihiiiabjijijiaaaaaafjijijqoqqqqqqqqqqqqqqqqqqqqkiiiiiiiqniiiiaaaaaqqqqqiiiiagiiiiiiiinijiiiiiiiniiihiiiiiciiiijiiiijiiiiiiiiiniiiiiiiihiiiiiihiiigiihiiiiiijhaaaaaaaaaaaaaaaaaaiiiijiiiiiqkiihiiiiihiiiiiiiiiahiiiiiiiiiiiiiijiiiniiiihiiiioiihiihiihaaaaaahiiifjijiijjijaaaaaaaaeijiiiiiiiiiqkiiiiiiiidiiiiiiiiiiiiiiiiiiikiiiiiiiiibiiiiiiiiioiiiiiiiiiiiiiiiiiiiniiiiiiiiiaiiiiiiiiigiiiiiijiihiiiiijiiiiiijiiiijiqmihihihihdihiihii"
+pub const moon = "2-moon-22-aaaiiiiiiifiiiiiiiiikiiiiiiiiigiiiiiiiiiliiiiiiiiigiiiijiiiihiiiiiijiigiiijiiiijmiiiiiijiicijjijjjjjqpqqqqqqqqqqqqqqqqnieiijiiiiiimiiiiiiiiigiiiiijiiioaadqqoiiioihiiiiiiiagiiiiiiiimiiiiiiiiiliiiiiiiiieiiiiiiiiioiiiiihiiifiiiihiiihkaagggqqqqqqqqqqqqqqoiiiiiiiiiqiiiiiiiiifiiiiiiiqqqqaaaeiiiiagiiiiiiii2qkiiiiiihiiiiiiihiiiahiiiiiiijjiiiiiiijihiijiiijijqqqqqqqqqqqqqqqqqqqqniiiiiiiiiliiiiiiiiiciiiiiiiiiiiiiiiiiiieiiiiiiiiiqliiiiiiiiahiiiijiiiiiiiiiiiiimiihiiiiiibiiiijiiiigiiiiiijiiqliiihiiiijiiiiiiiiighiiiiiiiiaeiijiiijiqniiihiiiibiiijiiiiifjijjaaaaaaaaaaaaaaaaaaaabiiiibiiiiijihjejiiiiiiiiqiiihiiiiidiiiiiiiiigiiiiiiiiiohiiiiiiiiniiihiiiiiaeiiiiiiiimiiiiiiiiiqihiihiihiahiiiijiiidjjjjkaaaaaaaaaaaaciqkiiiiiiiihiiiiiiiiidiiiiiiiiijijiiiiiiihiiiiiiiiigijiiiiiiiniiiiiiiiidiijiijiijqlhiihihhiadaaaaaaaaaaaaaaaaadaeiiiiiiijqohiiiiiiiaaiiijiiiimiiiiiiiiihjiiiiiiiiqkiiiiiihieiiiiiiiiihiiiiiiiiiciiiijiiiiqniiihiiihjiihiihiihdhiiiihiiiafjjkaaaaaaaaaaaaaaaaaaiiiiiiiciiiiiiiiiqmiiiiiiiihiiiihiiiiaiiiiiiiiihiiiiiiiiieiiiiiiiiiqliiiiiiiimiihiiiiiiafiiiiiiiiliiiiiiiiiniiiiihiiibiiiiiiiiilihjhjhijhiiiiiiiiiimi"

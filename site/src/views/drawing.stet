@@ -1,5 +1,5 @@
-// The pursuit curves of a chase. Its colors are attributes and not CSS, so that the element can
-// be saved as a file just as it is.
+// The pursuit curves of a chase. Its colors are attributes and not CSS, so that its shapes can
+// be saved in a file just as they are.
 import ../picture
 import ../rules/park { Gate }
 import ../rules/run { Run }
@@ -7,12 +7,16 @@ import ../rules/runners { Breed }
 import ../words
 import ../rules/chase
 
-const paper = "#fffcf3"
-const fox_ink = "#e0501b"
+pub const paper = "#fffcf3"
+pub const font = "Georgia, serif"
+pub const fox_ink = "#e0501b"
+pub const fox_curve_width = 3.5
+pub const fox_dots = "0.1 7"
+pub const dog_curve_width = 2.6
 const ticks_between_sight_lines = 5
 
 // These match --ink in style.css.
-table ink(breed: Breed) -> Literal {
+pub table ink(breed: Breed) -> Literal {
   :greyhound => "#2468c0"
   :dalmatian => "#33303c"
   :poodle    => "#c9347f"
@@ -44,8 +48,8 @@ pub view Drawing(run: Run, spotlight: Breed?) {
         class="fox-curve"
         d={picture.line_through(run.curve(:fox, 0, run.chase.ticks))}
         stroke={fox_ink}
-        stroke-width="3.5"
-        stroke-dasharray="0.1 7"
+        stroke-width={fox_curve_width}
+        stroke-dasharray={fox_dots}
       />
     </g>
     <circle r="6" fill={fox_ink} transform={picture.at(run.frames[0].field.fox.position)}/>
@@ -54,12 +58,7 @@ pub view Drawing(run: Run, spotlight: Breed?) {
 
 view GateMark(gate: Gate, label: Str) {
   <g transform={picture.at(gate.center)} fill="#8d9a6c">
-    <text
-      font-family="Georgia, serif"
-      font-size="20"
-      text-anchor="middle"
-      dominant-baseline="central"
-    >
+    <text font-family={font} font-size="20" text-anchor="middle" dominant-baseline="central">
       {label}
     </text>
   </g>
@@ -79,7 +78,12 @@ view Pursuit(run: Run, breed: Breed, spotlight: Breed?) {
         opacity={if spotlight == breed { 0.5 } else { 0.17 }}
       />
     }
-    <path class="curve" d={picture.line_through(@curve)} pathLength="1" stroke-width="2.6"/>
+    <path
+      class="curve"
+      d={picture.line_through(@curve)}
+      pathLength="1"
+      stroke-width={dog_curve_width}
+    />
     <circle r="5" fill={ink(breed)} transform={picture.at(@curve[0])}/>
     for switch in run.switches.filter(switch => switch.breed == breed) key switch.tick {
       <circle

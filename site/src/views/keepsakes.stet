@@ -2,11 +2,13 @@
 import browser
 import icons { Icon }
 import widgets/toasts
+import ./poster
+import ../rules/quiz { Quiz }
 import ../rules/run { Run }
 import ../rules/share
 
-pub view Keepsakes(escape: Run) {
-  <button class="ghost small" on.click={save_drawing(escape)}>
+pub view Keepsakes(escape: Run, quiz: Quiz) {
+  <button class="ghost small" on.click={save_drawing(escape, quiz)}>
     <Icon name={icons.download}/> "Save drawing"
   </button>
   <button class="ghost small" on.click={await copy_link(escape)}>
@@ -14,10 +16,10 @@ pub view Keepsakes(escape: Run) {
   </button>
 }
 
-fn save_drawing(escape: Run) {
+fn save_drawing(escape: Run, quiz: Quiz) {
   drawing = document.get_element_by_id("drawing") else panic("the drawing is beside this button")
-  text = XMLSerializer().serialize_to_string(drawing)
-  Files.download(File([text], "Escape from {escape.chase.park.title}.svg"))
+  shapes = drawing.children.list().map(shape => XMLSerializer().serialize_to_string(shape))
+  Files.download(File([poster.svg(shapes.join(""), escape, quiz)], "{poster.title(escape)}.svg"))
 }
 
 fn copy_link(escape: Run) {

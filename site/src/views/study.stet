@@ -29,9 +29,9 @@ pub view Study(run: Run) {
           "Tracks on {run.chase.park.title}"
         }
       </h2>
-      <p class="figure">"Time " <b>{words.seconds(run.chase.ticks)}</b></p>
-      <p class="figure">"Brushes " <b>{run.brushes()}</b></p>
-      <p class="figure">"Longest spiral " <b>{words.seconds(run.longest_spiral)}</b></p>
+      for figure in words.figures(run) {
+        <p class="figure">"{figure.label} " <b>{figure.value}</b></p>
+      }
     </div>
     <Zoomable class="sheet" label="The drawing">
       <div class="board">
@@ -43,7 +43,7 @@ pub view Study(run: Run) {
     </Zoomable>
     <div class="tools">
       <Scrubber tick={edit @tick} last={run.chase.ticks}/>
-      if @has_escaped { <Keepsakes escape={run}/> } else { <WaysBack/> }
+      if @has_escaped { <Keepsakes escape={run} quiz={game.quiz}/> } else { <WaysBack/> }
     </div>
     <p class="legend">
       if @is_replaying {
@@ -54,7 +54,7 @@ pub view Study(run: Run) {
           " Crosshairs are an outfoxed dog's aim."
         }
       } else {
-        "The dots are the fox. Fine lines join a dog to its target, and a ring marks a change of target."
+        "The dots are the fox. {words.lines_and_rings}"
       }
       if not game.quiz.is_checked {
         " In a replay, a traced dog shows where it would aim if your guess were true."

@@ -1,6 +1,6 @@
 import random
 import test_tabs { BrowserTab, css, open_tab, wait }
-import ../helpers { drawn, escape_from, numbers, points, running_tab }
+import ../helpers { drawn, escape_from, name_habits, numbers, points, running_tab }
 import ../rules/links { sample }
 import ../rules/players { finished }
 import ../rules/run { Run }
@@ -45,10 +45,6 @@ test "a damaged link says so, and opens a new game" {
 test "the escape's figures are shown" {
   // It took 769 ticks, with brushes at 134 and 295. From tick 501 on, no dog was after the fox.
   expect sample_tab().texts(css(".figure")) == ["Time 19.2 s", "Brushes 2", "Longest spiral 6.7 s"]
-}
-
-fn name_habits(tab: BrowserTab, habits: List<Text>) {
-  for i, dog in ["Dash", "Domino", "Fifi", "Biscuit"] { tab.click("{dog}: {habits[i]}") }
 }
 
 test "the answers say which guesses were right, and what the others should have been" {
