@@ -24,7 +24,10 @@ pub fn running_tab() -> BrowserTab {
 
 // The numbers in an attribute, such as a path or a transform.
 pub fn numbers(tab: BrowserTab, selector: Str, attribute: Str) -> List<F64> {
-  text = tab.attribute(css(selector), attribute) else panic("the attribute is missing")
+  numbers_in(tab.attribute(css(selector), attribute) else panic("the attribute is missing"))
+}
+
+fn numbers_in(text: Str) -> List<F64> {
   text.replace("(", " ").replace(")", " ").split(' ').list().filter_map(word => word.to_float())
 }
 
@@ -38,7 +41,11 @@ pub fn point_of(x: F64, y: F64) -> Point {
 }
 
 pub fn points(tab: BrowserTab, path: Str) -> List<Point> {
-  all = numbers(tab, path, "d")
+  points_in(tab.attribute(css(path), "d") else panic("that isn't a path"))
+}
+
+pub fn points_in(path: Str) -> List<Point> {
+  all = numbers_in(path)
   List.filled_by(all.size / 2, i => point_of(all[2 * i], all[2 * i + 1]))
 }
 

@@ -18,8 +18,8 @@ pub view Keepsakes(escape: Run, quiz: Quiz) {
 
 fn save_drawing(escape: Run, quiz: Quiz) {
   drawing = document.get_element_by_id("drawing") else panic("the drawing is beside this button")
-  shapes = drawing.children.list().map(shape => XMLSerializer().serialize_to_string(shape))
-  Files.download(File([poster.svg(shapes.join(""), escape, quiz)], "{poster.title(escape)}.svg"))
+  text = poster.svg(drawing.inner_html, escape, quiz)
+  Files.download(File([text], "{poster.title(escape)}.svg"))
 }
 
 fn copy_link(escape: Run) {

@@ -1,7 +1,9 @@
 import html
-import test_tabs { BrowserTab, TestFile, css, open_tab }
+import test_tabs { BoundingBox, BrowserTab, TestFile, css, open_tab, wait }
 import ../helpers { name_habits }
+import ../rules/geometry { Point }
 import ../rules/links
+import ../rules/share
 
 with test_tabs
 
@@ -96,4 +98,77 @@ test "until the answers are checked, the key has just the names, whatever has be
   expect key_of(unnamed) == ["Fox", "Dash", "Domino", "Fifi", "Biscuit"]
   name_habits(tab, first_deal)
   expect save(tab) == unnamed
+}
+
+// The fox's curve, and then each dog's.
+fn curves_in(file: TestFile) -> List<List<Point>> {
+  (attributes(file, "fox-curve", "d") + attributes(file, "curve", "d")).map(helpers.points_in)
+}
+
+test "the file has the curves that were run, in every park and with a call" {
+  set_time_limit(120s)
+  code = each(links.second + [links.first[0], links.with_call])
+  escape = share.decode(code) else panic("a link no longer opens")
+  expect curves_in(save(open_tab("/?escape={code}"))) == helpers.curves_of(escape)
+}
+
+// All that saving might disturb: the words, the moment, the tracing, the zoom and the runners.
+fn page_state(tab: BrowserTab) -> (Text, List<Text>, List<BoundingBox>) {
+  (tab.screen(), tab.texts(css(".lit h3")), tab.bounding_boxes(css(".board svg, .fox, .aim")))
+}
+
+test "tracing dims the other dogs' curves, and neither it, the zoom nor the moment changes more" {
+  set_time_limit(120s)
+  tab = answered_tab(links.green)
+  plain = save(tab)
+  tab.click("Trace Fifi")
+  traced = save(tab)
+  expect attributes(plain, "pursuit", "opacity") == ["1", "1", "1", "1"]
+  expect attributes(traced, "pursuit", "opacity") == ["0.22", "0.22", "1", "0.22"]
+  expect curves_in(traced) == curves_in(plain) and band_of(traced) == band_of(plain)
+
+  tab.click("Zoom in")
+  tab.type("Moment", "200")
+  wait(1s)
+  before = page_state(tab)
+  expect save(tab) == traced
+  expect page_state(tab) == before
+  expect tab.value("Moment") == "200" and tab.is_enabled("Show all") and before.1 == ["Fifi"]
+  expect tab.count(css(".aim")) == 1 and tab.count(css(".band")) == 0
+  expect ["fox", "dog", "aim"].all(class => attributes(traced, class, "class").is_empty())
+
+  tab.click("Trace Fifi")
+  expect save(tab) == plain
+}
+
+test "a phone saves the very same file as a desktop" {
+  set_time_limit(120s)
+  files = [(390, 800), (1280, 800)].map(((width, height)) => {
+    tab = test_tabs.open_blank_tab()
+    tab.resize(width, height)
+    tab.set_dark_mode(width == 390)
+    tab.visit("/?escape={links.green}")
+    answer(tab)
+    save(tab)
+  })
+
+  expect files[0] == files[1] and key_of(files[0]) == first_key
+}
+
+test "only a right call is in the key before the check, and a reload saves the very same file" {
+  set_time_limit(300s)
+  tab = helpers.first_deal_tab()
+  helpers.pause_and_study(tab)
+  helpers.call(tab, "Dash", "Runs straight")
+  helpers.call(tab, "Domino", "Copies")
+  tab.click("Fifi: Cuts off")
+  helpers.escape_from(tab, :green)
+  expect key_of(save(tab)) == ["Fox", "Dash: Runs straight", "Domino", "Fifi", "Biscuit"]
+
+  for choice in ["Domino: Aims ahead", "Biscuit: Copies"] { tab.click(choice) }
+  tab.click("Check my answers")
+  file = save(tab)
+  expect key_of(file) == first_key
+  tab.reload()
+  expect save(tab) == file and tab.downloads().size == 3
 }
