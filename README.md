@@ -4,12 +4,12 @@ You're a fox with a stolen ball, and four dogs want it back. One runs straight a
 
 Take the gates in order, and get out within a minute. Steer with the pointer, a finger, the arrow keys or W, A, S and D. P pauses, M mutes and ? opens the help. **Swerve across the red fan in front of a dog,** and it goes after another dog. Do that to all four, and they spiral. Pause to study the tracks, and **call a dog's habit** to keep it from coming back.
 
-An escape leaves a drawing of the pursuit curves. Trace a dog or replay the chase, and then name each habit. You can save the drawing as an SVG file, or copy a link on which a friend can try to name them. The tab keeps your escape, your calls and your answers through a reload, until you start another round or close it. There are five parks, with faster dogs in each, and three rosettes to win in every park, which are kept in the browser.
+An escape leaves a drawing of the pursuit curves. Trace a dog or replay the chase, and then name each habit. You can save the drawing as a labeled SVG file, or copy a link on which a friend can try to name them. The tab keeps your escape, your calls and your answers through a reload, until you start another round or close it. There are five parks, with faster dogs in each, and three rosettes to win in every park, which are kept in the browser.
 
 It's HTML and SVG, written in Stet. Stet's pages are experimental, and this one has been tried only in Chromium.
 
     stet run --watch    # serves it at http://127.0.0.1:8080
-    stet test
+    stet test --scripts # the script needs Python 3 and Chromium
     stet prove
     stet release        # writes site/dist, to be served at the top of a site
 
@@ -67,6 +67,8 @@ It's also proved that no habit is named for two dogs, that guesses can be checke
 
 **Calls** (quiz.stet). It's proved that a call is judged by the real deal, is refused after an escape, and moves nobody and changes no target. Nothing that's done to a quiz takes a call back or makes it twice. A right call stays its dog's guess, and a wrong one is never that dog's guess again. The dogs that are outfoxed after a call, or at the start of another try, are just those that were called rightly. The page makes a new call only after a yes in a dialog. That the page keeps one quiz for a whole deal, and brings its calls back after a reload, is only tested.
 
+**The saved drawing's key** (`dog_label` in views/poster.stet). It's proved that once the answers are checked, a dog's label is its name and the habit that it was dealt, whatever was guessed. Before that it's the name alone, unless the dog was called rightly. Then it has the dealt habit too, so long as the call was made in this deal. That the page hands over this deal's calls, that each habit has the right words, and that each label is beside its own dog's sample, are only tested.
+
 **The secret.** Until it's checked, the quiz is proved to give no answer or score, and a true aim only for a dog that's been called rightly. A call fills in no guess, and a guessed aim never reads a dog's real habit. The compiler refuses any view, handler or task that asks a dog for its habit in another way, makes up a dog to compare it with, or looks up what a deal holds (the claims in site/src/app.stet). It doesn't stop code from showing the deal's number, from comparing whole chases, from checking a full set of guesses before the player asks, or from trying out calls in a made-up kept escape.
 
 The secret isn't safe from a player who wants to cheat. A link holds the deal's number, and the same number always has the same answers.
@@ -84,7 +86,9 @@ The secret isn't safe from a player who wants to cheat. A link holds the deal's 
 - That your own escape, calls and answers are the same after a reload, or after a visit to a friend's link. Answers to a friend's link aren't kept.
 - That a rosette goes to the right park, isn't won from a link, and doesn't wipe out another tab's.
 - That the whole park is in view during a chase, in 80 shapes of window, that a fox at the fence is drawn whole, and that the zoom buttons cover none of the drawing.
-- What the page shows and does, including the keys, the word at a switch, each ending's card, studying and calling by the keys and by touch, and where the gates, hedges, fans, aims and stars are drawn. One test escapes by the keys, works out the habits from the drawn curves alone, and names them.
+- That a saved file has exactly the curves that were run, and the page's figures, that it's the same from a phone, at any zoom or moment and after a reload, and that saving changes nothing on the page.
+- That the band's words are whole, and clear of each other and of the park. test/saved_drawing.py opens each park's file by itself in Chromium, and measures them in three fonts.
+- What the page shows and does, including the keys, the word at a switch, each ending's card, studying and calling by the keys and by touch, what the last moment shows, and where the gates, hedges, fans, aims and stars are drawn. One test escapes by the keys, works out the habits from the drawn curves alone, and names them.
 
 ### Not checked
 
@@ -92,6 +96,6 @@ The sounds are played in a test, but nothing listens to them, or to the mute. No
 
 ## The code
 
-site/src/rules/ has the game, with no vars or views. game.stet has the round and its clock, controls.stet has the steering, and views/ has the drawings and panels.
+site/src/rules/ has the game, with no vars or views. game.stet has the round and its clock, controls.stet has the steering, and views/ has the drawings and panels. The saved file is the page's own drawing with a band added (views/poster.stet), and the band is written as text because a page can't render a view to a string.
 
 It uses Stet's look, icons, dialog, toasts, shortcuts and extra/zoomable. The steering keys don't use shortcuts, which hears presses and not held keys. Naming the habits doesn't use extra/sortable, since a list always has an order, and every dog would start with an answer that the player hadn't given.
