@@ -50,30 +50,48 @@ A link holds the fox's turns and the tick at which each dog was outfoxed, and no
 
 ### Proved
 
-These hold of every tick, in every park, however the fox is steered (`Chase` and `Chase.step` in site/src/rules/chase.stet). The first three are the brief's, and are also proved of a round's whole recording (`Run` in run.stet).
+**The chase** (chase.stet and run.stet, in site/src/rules/). These hold of every tick, in every park, however the fox is steered. The first three are the brief's. They and the rule for an outfoxed dog are also proved of a round's whole recording.
 
 - Every dog has exactly one target, which is never itself, and keeps the habit that it was dealt. Each deal gives out all four.
 - A dog switches targets only when another runner moves across its fan.
 - No dog moves further in a tick than its breed's speed, or turns more than its breed's limit.
-- A brush always turns a chaser onto the closest dog, and any other new runner that crosses always draws a dog after it, or after one that crossed with it. The exceptions are the next rule, and a double take, which lasts ¾ of a second, and in which a dog neither switches nor takes the ball.
-- An outfoxed dog stays outfoxed, and once it's chasing another dog, it never chases the fox again in that try. That's proved of the whole recording too.
+- After a switch, a dog does a double take for ¾ of a second, in which it neither switches nor takes the ball.
+- At any other time, a brush turns a chaser onto the closest dog. Without a brush, a dog goes after a new runner that crosses its fan, or after one of them if several do, though an outfoxed dog ignores the fox.
+- An outfoxed dog stays outfoxed, and once it's chasing another dog, it never chases the fox again in that try.
 - Outside a double take, a dog takes the ball exactly when it's chasing the fox, and the fox is in its fan, within 24 pixels and not crossing. An escape on the same tick wins.
 - A gate counts only if it's the next one and the fox goes between its posts, and it's an escape exactly when all have counted. Otherwise the park closes after a minute. A chase that has ended never changes.
 - The dogs set off two seconds apart, and then run at the park's pace unless the fence is in the way. Each park's pace is higher than the one before, a hedge slows everyone, and nobody gets outside the fence.
-- While a dog keeps its target, it turns as far as it may toward where its habit aims. For the dog that runs straight, that's the target itself, except in a link from the first edition. The fox turns as it's steered.
+- While a dog keeps its target, it turns as far as it may toward its aim. The dog that runs straight aims at the target itself, except in a link from the first edition. That the other three aim as their habits say is only tested.
+- The fox turns toward the heading that it's given. Getting that heading from the keys, the pointer or a finger is only tested.
 - A tick never panics.
 
-It's also proved that no habit is named for two dogs, that guesses can be checked exactly when there are four and can't be changed afterward, and that the score counts the right ones. Each rosette is earned exactly by its rule, adding one neither loses nor adds another, and a link opens nothing but an escape.
+**Naming the habits** (quiz.stet). No habit is named for two dogs. The guesses can be checked exactly when there are four, and can't be changed afterward. The score counts the right ones.
 
-**Calls** (quiz.stet). It's proved that a call is judged by the real deal, is refused after an escape, and moves nobody and changes no target. Nothing that's done to a quiz takes a call back or makes it twice. A right call stays its dog's guess, and a wrong one is never that dog's guess again. The dogs that are outfoxed after a call, or at the start of another try, are just those that were called rightly. The page makes a new call only after a yes in a dialog. That the page keeps one quiz for a whole deal, and brings its calls back after a reload, is only tested.
+**Calls** (quiz.stet).
 
-**The saved drawing's key** (`dog_label` in views/poster.stet). It's proved that once the answers are checked, a dog's label is its name and the habit that it was dealt, whatever was guessed. Before that it's the name alone, unless the dog was called rightly. Then it has the dealt habit too, so long as the call was made in this deal. That the page hands over this deal's calls, that each habit has the right words, and that each label is beside its own dog's sample, are only tested.
+- A call is judged by the real deal, is refused after an escape, moves nobody and changes no target.
+- A call is never taken back or made twice. A right call stays its dog's guess, and a wrong one is never that dog's guess again.
+- Just the dogs that were called rightly are outfoxed. That starts at once for a call in a pause, and with the next try for a call after a loss.
+- The page makes a new call only after a yes in a dialog. That it calls just the dog and the habit that the dialog named is only tested.
 
-**The secret.** Until it's checked, the quiz is proved to give no answer or score, and a true aim only for a dog that's been called rightly. A call fills in no guess, and a guessed aim never reads a dog's real habit. The compiler refuses any view, handler or task that asks a dog for its habit in another way, makes up a dog to compare it with, or looks up what a deal holds (the claims in site/src/app.stet). It doesn't stop code from showing the deal's number, from comparing whole chases, from checking a full set of guesses before the player asks, or from trying out calls in a made-up kept escape.
+**Rosettes** (rosettes.stet). Each is earned exactly by its rule, and winning one neither loses nor adds another. Spiral goes by the longest spiral that was recorded, and timing that is only tested.
+
+**Links** (share.stet). A link opens nothing but an escape. That a good link opens, and brings back the same escape, is only tested.
+
+**The saved drawing's key** (views/poster.stet). Once the answers are checked, a dog's label is its name and the habit that it was dealt, whatever was guessed. Before that it's the name alone, unless the dog was called rightly in this deal, when it has the habit too. That each habit has the right words, and that each label is beside its own dog's sample, are only tested.
+
+**The secret** (quiz.stet and app.stet). Until the answers are checked, the quiz gives no answer or score, and gives a true aim only for a dog that's been called rightly. A call fills in no guess, and a guessed aim never reads a dog's real habit.
+
+The compiler also refuses any other code in the page that asks a dog for its habit, makes up a dog to compare it with, or looks up what a deal holds. Code could still give the secret away by showing the deal's number, comparing whole chases, checking a full set of guesses before the player asks, or trying out calls in a made-up kept escape.
 
 The secret isn't safe from a player who wants to cheat. A link holds the deal's number, and the same number always has the same answers.
 
-**Where the proofs stop.** The claims share their geometry with the code, so they take on trust the distance between two points, which way a heading points, that a stride is as long as was asked (it's proved to be no longer), where the fence and the bushes are, and what's ahead of a dog or a gate. They count in ticks, and it's the page that runs 40 of those in a second. They say nothing of what's drawn, or of when the page deals, steps or awards. Outside a tick, they're about calls that return, and don't rule out a panic.
+**Where the proofs stop.**
+
+- They say nothing of what's drawn, or of when the page deals, steps or awards. So it's only tested that the page keeps a deal's guesses and calls, brings them back after a reload, and clears them for the next deal.
+- They share their geometry with the code. So they take on trust the distance between two points, which way a heading points, where the fence and the bushes are, and what's ahead of a dog or a gate. A stride is proved to be no longer than was asked, but not to be as long.
+- They count in ticks, and it's the page that runs 40 of those in a second.
+- Outside a tick, they don't rule out a panic.
 
 ### Only tested
 
