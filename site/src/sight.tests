@@ -1,4 +1,5 @@
 // Keeping the clock and the park in view during a chase. These all need Chromium's layout.
+import random
 import test_tabs { BrowserTab, css, wait }
 import ./helpers { is_in_view, muted_tab }
 
@@ -51,4 +52,86 @@ test "turning a phone or shrinking a window leaves the chase running, and in vie
   tab.resize(width, height)
   wait(100ms)
   expect shows_park(tab, width, height) and is_running(tab)
+}
+
+// Two fingers spread over an element, and stay down, since a test's zoom ends when they lift.
+fn pinch(tab: BrowserTab, target: Str) {
+  tab.finger_down(target, 60.0, 20.0)
+  tab.finger_down(target, 80.0, 20.0, finger: 2)
+  tab.finger_move(target, 240.0, 20.0, finger: 2)
+}
+
+fn lift_fingers(tab: BrowserTab) {
+  for finger in [1, 2] { tab.finger_up(finger: finger) }
+}
+
+type Nudge = key | wheel | swipe | pinch | focus | resize | pause
+
+test "whatever is done to the window, a chase is never running with anything out of view" {
+  set_time_limit(300s)
+  var rng = random.new(each(1, 2, 3)), width = 900, height = 600, seen = Set<Nudge>()
+  tab = running_tab_of(width, height)
+  for _ in 0..70 {
+    if tab.is_visible("Try again") { tab.click("Try again") }
+    (nudge, was_running) = (Nudge.all[rng.below(Nudge.all.size)], is_running(tab))
+    distance = F64(rng.below(1200) - 600)
+    match nudge {
+      :key => if was_running {
+        tab.press(["space", "pagedown", "pageup", "end", "home", "ctrl+end"][rng.below(6)])
+      }
+      :wheel => tab.scroll_by(css("#play .bar"), 0.0, distance)
+      :swipe => {
+        tab.finger_down(css("#play .bar"), 20.0, 20.0)
+        tab.finger_move(css("#play .bar"), 20.0, distance)
+      }
+      :pinch => if was_running { pinch(tab, css("#play .bar")) }
+      :focus => tab.focus("Mute")
+      :resize => {
+        width = [320, 390, 640, 844, 900, 1019, 1280][rng.below(7)]
+        height = 260 + rng.below(700)
+        tab.resize(width, height)
+      }
+      :pause => tab.press("p")
+    }
+
+    wait(100ms)
+    if not tab.is_visible("Try again") {
+      expect is_running(tab) == (was_running != (nudge == :pause))
+    }
+
+    if is_running(tab) {
+      expect shows_park(tab, width, height)
+      seen.add(nudge)
+    }
+
+    if nudge == :swipe { tab.finger_up() }
+    if nudge == :pinch and was_running { lift_fingers(tab) }
+  }
+
+  expect seen.size == Nudge.all.size
+}
+
+const no_room =
+  "The chase can't run with part of the park out of view. Zoom out, or make the window larger."
+
+test "a chase won't run while the page is zoomed in on part of the park, and says why" {
+  set_time_limit(120s)
+  tab = running_tab_of(390, 664)
+  tab.press("p")
+  pinch(tab, css("#play .bar"))
+  tab.press("p")
+  wait(100ms)
+  expect not is_running(tab) and tab.is_visible(no_room)
+  lift_fingers(tab)
+  tab.press("p")
+  wait(100ms)
+  expect is_running(tab) and shows_park(tab, 390, 664)
+}
+
+test "a window that's too small for the park pauses the chase, and says why" {
+  set_time_limit(120s)
+  tab = running_tab_of(390, 664)
+  tab.resize(150, 200)
+  wait(100ms)
+  expect not is_running(tab) and tab.is_visible(no_room)
 }
