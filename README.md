@@ -13,6 +13,10 @@ It's HTML and SVG, written in Stet. Stet's pages are experimental, and this one 
     stet prove
     stet release        # writes site/dist, to be served at the top of a site
 
+## Keeping the park in view
+
+While a chase runs, countdown included, the clock and the whole park stay in view, and the page can't be scrolled. Turning or resizing the window brings them back into view, and the chase goes on. If they can't both be shown, as when the page has been pinched to zoom in, the chase pauses and a notice says why.
+
 ## Studying and calling
 
 - **Studying.** "Study the tracks", on the pause and loss cards, shows the try so far as an escape is shown, with no saving or link. The clock stays stopped. You can try again from there, or keep running if you'd only paused.
@@ -103,7 +107,8 @@ The secret isn't safe from a player who wants to cheat. A link holds the deal's 
 - The clock: the countdown, pausing, studying, slow motion and stalls.
 - That your own escape, calls and answers are the same after a reload, or after a visit to a friend's link. Answers to a friend's link aren't kept.
 - That a rosette goes to the right park, isn't won from a link, and doesn't wipe out another tab's.
-- That the whole park is in view during a chase, in 80 shapes of window, that a fox at the fence is drawn whole, and that the zoom buttons cover none of the drawing.
+- That the clock and the whole park are in view during a chase, in 80 shapes of window and after keys, wheels, swipes, pinches and resizes at random.
+- That a fox at the fence is drawn whole, and that the zoom buttons cover none of the drawing.
 - That a saved file has exactly the curves that were run, and the page's figures, that it's the same from a phone, at any zoom or moment and after a reload, and that saving changes nothing on the page.
 - That the band's words are whole, and clear of each other and of the park. test/saved_drawing.py opens each park's file by itself in Chromium, and measures them in three fonts.
 - What the page shows and does, including the keys, the word at a switch, each ending's card, studying and calling by the keys and by touch, what the last moment shows, and where the gates, hedges, fans, aims and stars are drawn. One test escapes by the keys, works out the habits from the drawn curves alone, and names them.
@@ -114,6 +119,6 @@ The sounds are played in a test, but nothing listens to them, or to the mute. No
 
 ## The code
 
-site/src/rules/ has the game, with no vars or views. game.stet has the round and its clock, controls.stet has the steering, and views/ has the drawings and panels. The saved file is the page's own drawing with a band added (views/poster.stet), and the band is written as text because a page can't render a view to a string.
+site/src/rules/ has the game, with no vars or views. game.stet has the round and its clock, controls.stet has the steering, layout.stet measures the window, and views/ has the drawings and panels. The saved file is the page's own drawing with a band added (views/poster.stet), and the band is written as text because a page can't render a view to a string.
 
 It uses Stet's look, icons, dialog, toasts, shortcuts and extra/zoomable. The steering keys don't use shortcuts, which hears presses and not held keys. Naming the habits doesn't use extra/sortable, since a list always has an order, and every dog would start with an answer that the player hadn't given.

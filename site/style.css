@@ -38,9 +38,12 @@ main { display: grid; grid-template-columns: minmax(0, 1fr) 320px; gap: 20px; }
 .board { position: relative; overflow: hidden; border-radius: 16px; box-shadow: 0 3px 14px rgb(70 50 10 / 0.22); }
 
 /* Nobody can scroll during a chase, so the park and the bar above it always fit in the window. */
+html:has(.page.running) { overflow: hidden; touch-action: none; }
 .stage > .board { max-width: calc((100dvh - 50px) * var(--shape, 3 / 2)); margin-inline: auto; }
 
 @media (max-width: 1019px) {
+  /* This layout is long enough to have a scroll bar, and the park mustn't jump when that goes. */
+  html:has(.page.running) { scrollbar-gutter: stable; }
   .page { max-width: max(480px, (100dvh - 50px) * 1.5); padding: 0 10px 16px; }
   .page > header { flex-wrap: wrap; gap: 0 4px; padding-top: 4px; }
   .page > header > nav { order: 1; width: 100%; }

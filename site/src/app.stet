@@ -5,6 +5,7 @@ import widgets/shortcuts
 import widgets/toasts
 import ./controls
 import ./game
+import ./layout { BrowserLayout, Layout }
 import ./rules/chase { Chase }
 import ./rules/habits
 import ./rules/quiz { Quiz }
@@ -17,6 +18,8 @@ import ./views/pack { Pack }
 import ./views/parks { ParkPicker }
 import ./views/stage { Stage }
 import ./views/study { Study }
+
+with Layout = BrowserLayout {}
 
 // The habits are secret. Apart from the chase itself, no view, handler or task can ask for one
 // except through the quiz, which only judges calls until the player has had it checked.
@@ -70,7 +73,12 @@ task open_escape {
 }
 
 view Page() {
-  <div class="page light" on.keydown={press_key(event)} on.keyup={controls.release(event)}>
+  <div
+    class="page light"
+    class.running={game.phase == :running}
+    on.keydown={press_key(event)}
+    on.keyup={controls.release(event)}
+  >
     <Header/>
     <main>
       if game.phase is :studying | :escaped {

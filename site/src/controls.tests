@@ -1,7 +1,8 @@
 import test_tabs { css, wait }
 import ./helpers { drawn, muted_tab, running_tab }
+import ./layout
 
-with test_tabs
+with test_tabs, layout.Layout = helpers.Unmeasured {}
 
 test "each of the eight steering keys turns the fox its own way" {
   tab = running_tab()

@@ -2,7 +2,9 @@
 import json { Json }
 import router
 import storage
+import widgets/toasts
 import ./controls
+import ./layout { Layout }
 import ./rules/habits { Deal }
 import ./rules/geometry { pixel }
 import ./rules/park { Park }
@@ -204,3 +206,25 @@ task pause_when_away {
     pause()
   }
 }
+
+// style.css stops the player from scrolling, but a resize, a zoom or the focus can still hide the
+// park.
+task keep_in_view {
+  run while @phase == :running
+
+  loop {
+    _ = await Window.next_frame()
+    if is_in_view() { continue }
+    Window.scroll_into_view("play")
+    await next_draw()
+    if not is_in_view() { break }
+  }
+
+  toasts.show(
+    "The chase can't run with part of the park out of view. Zoom out, or make the window larger.",
+    kind: :warning,
+  )
+  pause()
+}
+
+fn is_in_view() -> Bool { Layout.are_in_view([".clock", ".board"]) }

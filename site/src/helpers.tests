@@ -1,10 +1,18 @@
 // Helpers for the page tests, which know only what the page shows.
 import test_tabs { BrowserTab, becomes_true, css, open_tab, wait }
+import ./layout { Layout }
 import ./rules/geometry { Heading, Point, angle_between }
 import ./rules/park { Park }
 import ./rules/players
 import ./rules/run { Run }
 import ./rules/runners { Body, Breed }
+
+// With this in place of the browser's layout, a test doesn't need Chromium just to run a chase.
+pub data Unmeasured {}
+
+pub Unmeasured is Layout {
+  fn are_in_view(self, _selectors: List<Text>) -> Bool { true }
+}
 
 // Sound needs Chromium, where a long test is ten times slower.
 pub fn muted_tab() -> BrowserTab {

@@ -19,6 +19,24 @@ fn shows_park(tab: BrowserTab, width: Int, height: Int) -> Bool {
   is_in_view(tab, "svg.lawn", width, height) and is_in_view(tab, ".clock", width, height)
 }
 
+test "in a window of any shape, a chase has the whole park and its clock in view" {
+  set_time_limit(300s)
+  tab = helpers.running_tab()
+  for width in [280, 360, 430, 568, 640, 641, 844, 1019, 1020, 1920] {
+    for height in [260, 340, 430, 560, 640, 720, 850, 1200] {
+      tab.press("p")
+      tab.resize(width, height)
+      tab.press("p")
+      wait(100ms)
+      expect shows_park(tab, width, height) and is_running(tab)
+
+      // It doesn't fit just by being tiny.
+      lawn = tab.bounding_box(css("svg.lawn"))
+      expect lawn.width > 0.6 * F64(width) or lawn.height > 0.75 * F64(height)
+    }
+  }
+}
+
 test "the keys and the wheel scroll a paused page, and neither scroll nor pause a chase" {
   set_time_limit(120s)
   (width, height) = each((900, 600), (960, 950))
@@ -43,6 +61,15 @@ test "the keys and the wheel scroll a paused page, and neither scroll nor pause 
   tab.press("p")
   wait(100ms)
   expect shows_park(tab, width, height) and is_running(tab)
+}
+
+test "in a low window, a chase resumes in view from the foot of the cards beside it" {
+  tab = running_tab_of(1280, 500)
+  tab.press("p")
+  tab.scroll_by(css(".notice"), 0.0, 2000.0)
+  tab.press("p")
+  wait(100ms)
+  expect shows_park(tab, 1280, 500) and is_running(tab)
 }
 
 test "turning a phone or shrinking a window leaves the chase running, and in view" {
@@ -74,15 +101,15 @@ test "whatever is done to the window, a chase is never running with anything out
   for _ in 0..70 {
     if tab.is_visible("Try again") { tab.click("Try again") }
     (nudge, was_running) = (Nudge.all[rng.below(Nudge.all.size)], is_running(tab))
-    distance = F64(rng.below(1200) - 600)
     match nudge {
       :key => if was_running {
         tab.press(["space", "pagedown", "pageup", "end", "home", "ctrl+end"][rng.below(6)])
       }
-      :wheel => tab.scroll_by(css("#play .bar"), 0.0, distance)
+      :wheel => tab.scroll_by(css("#play .bar"), 0.0, F64(rng.below(1200) - 600))
       :swipe => {
-        tab.finger_down(css("#play .bar"), 20.0, 20.0)
-        tab.finger_move(css("#play .bar"), 20.0, distance)
+        scrolled = -tab.bounding_box(css(".page")).y
+        tab.finger_down(css(".page"), 5.0, scrolled + F64(5 + rng.below(250)))
+        tab.finger_move(css(".page"), 5.0, scrolled + F64(5 + rng.below(250)))
       }
       :pinch => if was_running { pinch(tab, css("#play .bar")) }
       :focus => tab.focus("Mute")

@@ -6,8 +6,9 @@ import ../helpers {
 import ../rules/links
 import ../rules/players
 import ../rules/runners { Habit }
+import ../layout
 
-with test_tabs
+with test_tabs, layout.Layout = helpers.Unmeasured {}
 
 fn try_again_and_escape(tab: BrowserTab) {
   escape_from(tab, :green)

@@ -3,8 +3,9 @@ import test_tabs { BrowserTab, css, open_tab, wait }
 import ../helpers { drawn, numbers, point_of, running_tab }
 import ../rules/geometry { Point }
 import ../rules/park { Park }
+import ../layout
 
-with test_tabs
+with test_tabs, layout.Layout = helpers.Unmeasured {}
 
 fn position(tab: BrowserTab, selector: Str) -> Point {
   [x, y] = numbers(tab, selector, "transform") else panic("that isn't a point")

@@ -4,8 +4,9 @@ import ../helpers { name_habits }
 import ../rules/geometry { Point }
 import ../rules/links
 import ../rules/share
+import ../layout
 
-with test_tabs
+with test_tabs, layout.Layout = helpers.Unmeasured {}
 
 const first_deal: List<Text> = ["Runs straight", "Aims ahead", "Cuts off", "Copies"]
 

@@ -4,8 +4,9 @@ import ../helpers {
   curves_of, drawn, drawn_curves, first_deal_tab, guesses, lose_and_study, pause_and_study, spot,
 }
 import ../rules/run { Run }
+import ../layout
 
-with test_tabs
+with test_tabs, layout.Layout = helpers.Unmeasured {}
 
 // The whole chase in the first deal, if nobody steers.
 fn unsteered() -> Run {

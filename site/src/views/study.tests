@@ -7,8 +7,9 @@ import ../rules/run { Run }
 import ../rules/runners { Body, Breed, Habit }
 import ../rules/share
 import ../words
+import ../layout
 
-with test_tabs
+with test_tabs, layout.Layout = helpers.Unmeasured {}
 
 fn sample_tab() -> BrowserTab { open_tab("/?escape={share.encode(sample())}") }
 
