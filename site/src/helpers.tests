@@ -179,3 +179,13 @@ pub fn call(tab: BrowserTab, dog: Str, habit: Str) {
 pub fn name_habits(tab: BrowserTab, habits: List<Text>) {
   for i, dog in ["Dash", "Domino", "Fifi", "Biscuit"] { tab.click("{dog}: {habits[i]}") }
 }
+
+// Makes this the player's own escape, with nothing guessed, as if they had just got out.
+pub fn keep_escape(tab: BrowserTab, code: Str) {
+  tab.store(
+    :session,
+    "escape",
+    `{"code":"CODE","guesses":[],"is_checked":false}`.replace("CODE", code),
+  )
+  tab.reload()
+}
