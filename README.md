@@ -29,6 +29,10 @@ While a chase runs, countdown included, the clock and the whole park stay in vie
 
 Until the answers are checked, the page tells nothing of the deal beyond whether each call was right.
 
+## Keeping your escape
+
+- **A second click or tap** where "Check my answers" was does nothing for a second and a half. The rest of the page, and the keys, work at once.
+
 ## The saved drawing
 
 - **The file** is one SVG that needs nothing else, and is the same from any window. It has the whole park and the whole curves, whatever the zoom or the moment, with no runners or aims. Tracing a dog dims the other dogs' curves in it. Saving changes nothing on the page.
@@ -106,6 +110,7 @@ The secret isn't safe from a player who wants to cheat. A link holds the deal's 
 - That new rounds go by the second edition and bring all 24 deals, that trying again keeps the deal, and that the page's text is the same for every deal, as a chase starts, while the habits are being named, and after a call, but for whether it was right.
 - The clock: the countdown, pausing, studying, slow motion and stalls.
 - That your own escape, calls and answers are the same after a reload, or after a visit to a friend's link. Answers to a friend's link aren't kept.
+- That a second press where "Check my answers" was changes nothing, in 16 shapes of window.
 - That a rosette goes to the right park, isn't won from a link, and doesn't wipe out another tab's.
 - That the clock and the whole park are in view during a chase, in 80 shapes of window and after keys, wheels, swipes, pinches and resizes at random.
 - That a fox at the fence is drawn whole, and that the zoom buttons cover none of the drawing.

@@ -1,4 +1,5 @@
 // Helpers for the page tests, which know only what the page shows.
+import page { Rect }
 import test_tabs { BrowserTab, becomes_true, css, open_tab, wait }
 import ./layout { Layout }
 import ./rules/geometry { Heading, Point, angle_between }
@@ -7,10 +8,11 @@ import ./rules/players
 import ./rules/run { Run }
 import ./rules/runners { Body, Breed }
 
-// With this in place of the browser's layout, a test doesn't need Chromium just to run a chase.
+// With this in place of the browser's layout, a test doesn't need Chromium just to play a round.
 pub data Unmeasured {}
 
 pub Unmeasured is Layout {
+  fn box_of(self, _selector: Str) -> Rect? { none }
   fn are_in_view(self, _selectors: List<Text>) -> Bool { true }
 }
 

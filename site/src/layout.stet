@@ -4,12 +4,15 @@ import browser
 import page { Rect }
 
 pub port Layout {
+  box_of(selector: Str) readonly -> Rect?
   are_in_view(selectors: List<Text>) readonly -> Bool
 }
 
 pub data BrowserLayout {}
 
 pub BrowserLayout is Layout {
+  fn box_of(self, selector: Str) -> Rect? { page.rect(selector) }
+
   fn are_in_view(self, selectors: List<Text>) -> Bool {
     selectors.all(selector => page.rect(selector) is some(box) and is_in_view(box))
   }

@@ -13,3 +13,6 @@ h3 { margin-right: auto; color: var(--ink); font-size: 1.1rem; }
 .stakes { margin-bottom: 8px; font-size: 0.8rem; }
 .reminder { margin-top: 5px; color: var(--muted-foreground); font-size: 0.8rem; }
 .reminder b { color: var(--foreground); }
+
+/* It reaches a little past its spot, since a second press is never quite where the first was. */
+.cover { position: fixed; z-index: 1; box-sizing: content-box; margin: -8px; padding: 8px; -webkit-tap-highlight-color: transparent; }

@@ -1,14 +1,28 @@
 // The cards on which the player names each dog's habit, and then sees the answers.
 import icons { Icon }
+import page { Rect }
 import ./calling { CallButton, Called }
 import ./parks { Prizes }
 import ./portraits { Portrait }
 import ../game
+import ../layout { Layout }
 import ../rules/runners { Breed, Dog, Habit }
 import ../words
 
 pub view Naming(edit spotlight: Breed?) {
+  var pressed_spot: Rect? = none
   live score = game.quiz.score(game.run.chase.field)
+
+  // The check puts other buttons where its own was, so that spot is covered against a second press.
+  action check() {
+    skip if running
+
+    @pressed_spot = Layout.box_of("#check")
+    game.check_guesses()
+    Window.focus("verdict")
+    await sleep(1500ms)
+    @pressed_spot = none
+  }
 
   <div class="bar">
     <h2 id="verdict" tabindex="-1">
@@ -28,12 +42,10 @@ pub view Naming(edit spotlight: Breed?) {
   } else {
     if game.phase == :escaped {
       <button
+        id="check"
         class="primary onward"
         disabled={not game.quiz.is_complete()}
-        on.click={
-          game.check_guesses()
-          Window.focus("verdict")
-        }
+        on.click={check()}
       >
         "Check my answers"
       </button>
@@ -42,6 +54,19 @@ pub view Naming(edit spotlight: Breed?) {
       <p class="reminder"><b>"{words.habit_name(habit)}. "</b> {words.habit_sign(habit)}</p>
     }
   }
+  if @pressed_spot is some(spot) { <Cover spot={spot}/> }
+}
+
+// A press on it leaves the focus where it is.
+view Cover(spot: Rect) {
+  <div
+    class="cover"
+    style.left="{spot.x}px"
+    style.top="{spot.y}px"
+    style.width="{spot.width}px"
+    style.height="{spot.height}px"
+    on.mousedown={event.prevent_default()}
+  ></div>
 }
 
 view Question(dog: Dog, edit spotlight: Breed?) {
