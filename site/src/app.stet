@@ -37,6 +37,19 @@ claim before game.call(_) { dialog.confirm returned true }
 // A dog is outfoxed only by a call, or by playing again a chase that had one.
 claim never uses Dog.outfoxed except [Quiz.call, Quiz.another_try, share.decode]
 
+// A new round clears the escape that the tab keeps, so if that's unchecked, the player is asked
+// first.
+claim before game.new_round(_) {
+  game.keeps_unchecked_escape returned false or dialog.confirm returned true
+}
+
+claim never uses Storage.set except [
+  game.new_round,
+  game.keep_escape,
+  game.award_rosettes,
+  sound.toggle,
+]
+
 type Shortcut = pause | mute | help
 
 live commands = [

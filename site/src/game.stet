@@ -43,6 +43,11 @@ pub var blend = 0.0
 
 fn random_deal() -> Deal { Random.below(habits.deal_count) }
 
+// It may be on the screen, or behind a friend's link.
+pub fn keeps_unchecked_escape() -> Bool {
+  @kept.value is some(escape) and not escape.is_checked and share.decode(escape.code) is not none
+}
+
 pub fn new_round(place: Park) {
   @run = Run(place, random_deal())
   @quiz = Quiz()

@@ -1,4 +1,5 @@
 // The player's own escape, as links and the tab's history come and go.
+import random
 import test_tabs { BrowserTab, css, open_tab }
 import ./helpers { guesses, keep_escape, name_habits }
 import ./layout { Layout }
@@ -87,4 +88,85 @@ test "a damaged link opens a new game if the tab keeps no escape that can be rea
   if each(true, false) { keep_escape(tab, "green-3-i") }
   tab.visit(damaged_link)
   expect is_new_game(tab, "Puppy Green") and tab.is_visible(plain_notice)
+}
+
+type Screen = game | own | friend
+type Move = plain | link | damaged | reload | escape | guess | check | stay | leave
+
+// What the tab should keep, and show. The guess is Dash's, in the player's own escape.
+data Model { kept: Kept = :nothing, guess: Text = "", screen: Screen = :game }
+
+fn Model.load(edit self, address: Str) {
+  @screen = if address == friends_link { :friend } else if @kept == :nothing { :game } else { :own }
+}
+
+fn Model.make(edit self, move: Move, tab: BrowserTab, edit rng: random.Rng) {
+  can_guess = tab.count(css(".choices")) == 4
+  match move {
+    :plain | :link | :damaged => {
+      tab.visit(match move {
+        :link => friends_link
+        :damaged => damaged_link
+        else => "/"
+      })
+
+      @load(tab.address())
+    }
+    :reload => {
+      tab.reload()
+      @load(tab.address())
+    }
+    :escape => if @screen == :game {
+      keep_escape(tab, links.green)
+      self = Model { kept: :unchecked, screen: :own }
+    }
+    :guess => if can_guess {
+      habit = first_deal[rng.below(4)]
+      tab.click("Dash: {habit}")
+      if @screen == :own { @guess = habit }
+    }
+    :check => if can_guess {
+      check(tab, first_deal.reversed())
+      if @screen == :own { @kept = :checked }
+    }
+    :stay | :leave => {
+      ways = tab.texts(css("button.onward")).filter(way => way != "Check my answers")
+        + ["Frost Gardens, 0 rosettes"]
+      tab.click(ways[rng.below(ways.size)])
+      is_hidden = @kept == :unchecked and @screen == :friend
+      expect questions(tab)
+        == if is_hidden { [own_question] } else if can_guess { [plain_question] } else { [] }
+      if is_hidden or can_guess {
+        tab.click(if move == :leave { "Leave" } else { "Cancel" })
+        if move == :stay { return }
+      }
+
+      self = Model {}
+    }
+  }
+}
+
+fn Model.expect_shown(self, tab: BrowserTab) {
+  expect (tab.stored(:session, "escape") else "").contains(links.green) == (@kept != :nothing)
+  expect questions(tab) == []
+  match @screen {
+    :game => expect tab.is_visible("Run!")
+    :friend => expect tab.is_visible("Escaped from Moonlight Heath")
+    :own => {
+      expect tab.is_visible("Escaped from Puppy Green")
+      expect tab.is_visible("You named 0 of 4") == (@kept == :checked)
+      expect guesses(tab)[0] == if @kept == :checked { "" } else { @guess }
+    }
+  }
+}
+
+test "wherever the player goes, their unchecked escape is kept until they agree to leave it" {
+  set_time_limit(300s)
+  var rng = random.new(each(1, 2)), model = Model {}
+  tab = open_tab("/")
+  for _ in 0..150 {
+    model.make(Move.all[rng.below(Move.all.size)], tab, edit rng)
+    model.expect_shown(tab)
+    test_tabs.wait(2s)
+  }
 }
