@@ -32,6 +32,8 @@ Until the answers are checked, the page tells nothing of the deal beyond whether
 ## Keeping your escape
 
 - **A second click or tap** where "Check my answers" was does nothing for a second and a half. The rest of the page, and the keys, work at once.
+- **Leaving an unchecked escape asks first,** and leaving a checked one doesn't. If a new round would clear your own unchecked escape from behind a friend's link, the one question is "Leave your own escape without naming the habits?". "Cancel" changes nothing.
+- **A damaged link** shows your own escape if the tab keeps one, and otherwise a new game. A notice says which.
 
 ## The saved drawing
 
@@ -86,6 +88,8 @@ A link holds the fox's turns and the tick at which each dog was outfoxed, and no
 
 **Links** (share.stet). A link opens nothing but an escape. That a good link opens, and brings back the same escape, is only tested.
 
+**Your own escape** (app.stet). The page starts a new round only after it has found that the tab keeps no unchecked escape, or after a yes in a dialog. That it finds a kept escape rightly, what the dialog asks, and that no chase is played over a kept escape, are only tested.
+
 **The saved drawing's key** (views/poster.stet). Once the answers are checked, a dog's label is its name and the habit that it was dealt, whatever was guessed. Before that it's the name alone, unless the dog was called rightly in this deal, when it has the habit too. That each habit has the right words, and that each label is beside its own dog's sample, are only tested.
 
 **The secret** (quiz.stet and app.stet). Until the answers are checked, the quiz gives no answer or score, and gives a true aim only for a dog that's been called rightly. A call fills in no guess, and a guessed aim never reads a dog's real habit.
@@ -109,7 +113,7 @@ The secret isn't safe from a player who wants to cheat. A link holds the deal's 
 - Counting brushes, timing a spiral, that a link brings back the same escape whenever its calls were made, and shows none of them, and that eleven links from the two editions still draw the same curves.
 - That new rounds go by the second edition and bring all 24 deals, that trying again keeps the deal, and that the page's text is the same for every deal, as a chase starts, while the habits are being named, and after a call, but for whether it was right.
 - The clock: the countdown, pausing, studying, slow motion and stalls.
-- That your own escape, calls and answers are the same after a reload, or after a visit to a friend's link. Answers to a friend's link aren't kept.
+- That your own escape, calls and answers are the same after a reload, or after a visit to a friend's link. Answers to a friend's link aren't kept. One test moves at random among links, reloads and ways to leave, beside a model of what the tab keeps.
 - That a second press where "Check my answers" was changes nothing, in 16 shapes of window.
 - That a rosette goes to the right park, isn't won from a link, and doesn't wipe out another tab's.
 - That the clock and the whole park are in view during a chase, in 80 shapes of window and after keys, wheels, swipes, pinches and resizes at random.

@@ -77,11 +77,17 @@ fn press_key(event: KeyEvent) {
 }
 
 task open_escape {
-  code = router.query("escape") else return game.restore_escape()
+  code = router.query("escape") else {
+    game.restore_escape()
+    return
+  }
+
   match share.decode(code) {
     some(escape) => game.show(escape)
-    none =>
-      toasts.show("That link doesn't hold a whole escape, so here's a new game.", kind: :warning)
+    none => {
+      instead = if game.restore_escape() { "your own" } else { "a new game" }
+      toasts.show("That link doesn't hold a whole escape, so here's {instead}.", kind: :warning)
+    }
   }
 }
 

@@ -105,9 +105,10 @@ fn keep_escape() {
   })
 }
 
-pub fn restore_escape() {
-  escape = @kept.value else return
-  @run = share.decode(escape.code) else return
+// Returns false if the tab keeps no escape.
+pub fn restore_escape() -> ignorable Bool {
+  escape = @kept.value else return false
+  @run = share.decode(escape.code) else return false
   @phase = :escaped
   restore_calls(escape.calls)
   for breed in Breed.all {
@@ -115,6 +116,7 @@ pub fn restore_escape() {
   }
 
   if escape.is_checked { check_guesses() }
+  true
 }
 
 // The calls are made again at the start of the chase, since none can be made after an escape. The

@@ -13,7 +13,7 @@ pub view ParkPicker() {
         class="ghost"
         aria-label="{place.title}, {won.size.with_noun("rosette")}"
         aria-pressed={game.run.chase.park == place}
-        on.click={await visit(place)}
+        on.click={visit(place)}
       >
         {place.title}
         <span>
@@ -24,9 +24,18 @@ pub view ParkPicker() {
   </nav>
 }
 
-fn visit(place: Park) {
-  if game.phase == :escaped and not game.quiz.is_checked {
-    if not await dialog.confirm("Leave without naming the habits?", accept: "Leave") { return }
+action visit(place: Park) {
+  skip if running
+
+  would_clear_own = game.keeps_unchecked_escape()
+  if would_clear_own or (game.phase == :escaped and not game.quiz.is_checked) {
+    question = if would_clear_own and game.is_from_link {
+      "Leave your own escape without naming the habits?"
+    } else {
+      "Leave without naming the habits?"
+    }
+
+    if not await dialog.confirm(question, accept: "Leave") { return }
   }
 
   game.new_round(place)
@@ -37,7 +46,7 @@ pub view Prizes() {
   live place = game.run.chase.park
 
   if game.is_from_link {
-    <button class="primary onward" on.click={game.new_round(@place)}>
+    <button class="primary onward" on.click={visit(@place)}>
       "Try this park yourself"
     </button>
   } else {
@@ -55,9 +64,9 @@ pub view Prizes() {
       }
     </ul>
     if @place.next() is some(next) {
-      <button class="primary onward" on.click={game.new_round(next)}>"On to {next.title}"</button>
+      <button class="primary onward" on.click={visit(next)}>"On to {next.title}"</button>
     }
-    <button class="ghost onward" on.click={game.new_round(@place)}>"Deal again here"</button>
+    <button class="ghost onward" on.click={visit(@place)}>"Deal again here"</button>
   }
 }
 
