@@ -5,6 +5,7 @@ A page test can't read an SVG's pixels, so this is where blur is seen.
 """
 import base64
 import pathlib
+import random
 import re
 import struct
 import zlib
@@ -98,9 +99,40 @@ def check_either_order(browser, site):
         expect_alike(one, other, f"moment {moment}, with the zooming first and last")
 
 
+def paint_afresh(browser):
+    for display in ["none", ""]:
+        browser.run(f"document.querySelector('.board').style.display = '{display}'")
+        settle(browser)
+
+
+def check_any_order(browser, site, window, rng):
+    """However the drawing got to its zoom and its moment, it looks as if just painted there."""
+    open_replay(browser, site, window)
+    steps = []
+    for _ in range(6):
+        go_to(browser, rng.randrange(215, 226))
+        for _ in range(3):
+            zooms = [it for it in ["Zoom in", "Zoom in", "Zoom out"] if browser.boxes(
+                f"[aria-label='{it}']:enabled:not([aria-disabled=true])")]
+            step = rng.choice([*zooms, "Trace Dash", "Dash: Cuts off", rng.randrange(215, 226)])
+            (go_to if isinstance(step, int) else press)(browser, step)
+            steps.append(step)
+        browser.run("scrollTo(0, 0)")
+        shown = picture(browser)
+        paint_afresh(browser)
+        expect_alike(shown, picture(browser), f"a fresh painting at {window}, after {steps}")
+
+
 def main():
     with open_site() as (browser, site):
         check_either_order(browser, site)
+
+        # Otherwise each fresh painting would spend seconds drawing the curves in.
+        browser.ask("Emulation.setEmulatedMedia",
+                    features=[{"name": "prefers-reduced-motion", "value": "reduce"}])
+        rng = random.Random(1)
+        for window in [(1280, 800), (390, 800)]:
+            check_any_order(browser, site, window, rng)
 
 
 main()
