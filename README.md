@@ -9,7 +9,7 @@ An escape leaves a drawing of the pursuit curves. Trace a dog or replay the chas
 It's HTML and SVG, written in Stet. Stet's pages are experimental, and this one has been tried only in Chromium.
 
     stet run --watch    # serves it at http://127.0.0.1:8080
-    stet test --scripts # the script needs Python 3 and Chromium
+    stet test --scripts # the scripts need Python 3 and Chromium
     stet prove
     stet release        # writes site/dist, to be served at the top of a site
 
@@ -120,6 +120,7 @@ The secret isn't safe from a player who wants to cheat. A link holds the deal's 
 - That a fox at the fence is drawn whole, and that the zoom buttons cover none of the drawing.
 - That a saved file has exactly the curves that were run, and the page's figures, that it's the same from a phone, at any zoom or moment and after a reload, and that saving changes nothing on the page.
 - That the band's words are whole, and clear of each other and of the park. test/saved_drawing.py opens each park's file by itself in Chromium, and measures them in three fonts.
+- That a replay is sharp at any zoom, whatever came first. test/sharp_replay.py compares its pixels in Chromium.
 - What the page shows and does, including the keys, the word at a switch, each ending's card, studying and calling by the keys and by touch, what the last moment shows, and where the gates, hedges, fans, aims and stars are drawn. One test escapes by the keys, works out the habits from the drawn curves alone, and names them.
 
 ### Not checked
