@@ -3,6 +3,7 @@
 
 A page test loads this page again instead, so it can't show what's stale in a kept one.
 """
+import itertools
 import json
 import pathlib
 import re
@@ -57,6 +58,20 @@ class Tab:
     def texts(self, selector):
         return [box["text"] for box in self.browser.boxes(selector)]
 
+    def screen(self):
+        """The words, the buttons that are down, the moment, the curves and any dialog."""
+        return self.browser.run("""[
+            document.querySelector("main").innerText,
+            [...document.querySelectorAll("main [aria-pressed=true]")].map(it => it.ariaLabel),
+            document.querySelector("[aria-label=Moment]")?.value,
+            document.querySelector(".fox-curve")?.getAttribute("d"),
+            document.querySelector("dialog[open]")?.innerText]""")
+
+    def stored(self):
+        """The escape that's kept, whether it's checked, and its guesses."""
+        kept = json.loads(self.browser.run("sessionStorage.escape ?? 'null'"))
+        return kept and (kept["code"], kept["is_checked"], list(filter(None, kept["guesses"])))
+
     def escape(self, code=OWN):
         """Makes this the player's own escape, as if they had just got out."""
         kept = json.dumps({"code": code, "guesses": [], "is_checked": False})
@@ -85,10 +100,89 @@ def check_no_second_try(tab, goes_on):
     assert not tab.texts(".choices, .ribbon-insight.won")
 
 
+NEW_ROUND = "Frost Gardens, 0 rosettes"
+STUDY = ["Run!", "Pause", "Study the tracks", "Fifi: Copies"]
+
+# How a page can be left: the escape that the tab keeps, the address, and what's been pressed.
+LEFT = {
+    "a new game": (None, "/", []),
+    "a pause": (None, "/", ["Run!", "Pause"]),
+    "a question about a call": (None, "/", [*STUDY, "Fifi: Call it"]),
+    "an unchecked escape": (OWN, "/", ["Dash: Cuts off", "Trace Dash"]),
+    "a longer escape, and the help": (FRIENDS, "/", ["Help"]),
+    "a checked escape": (OWN, "/", [*ANSWERS, "Check my answers"]),
+    "a question about leaving": (OWN, "/", [NEW_ROUND]),
+    "a damaged link": (OWN, "/?escape=damaged", []),
+    "a friend's link": (None, f"/?escape={OWN}", ["Dash: Copies", NEW_ROUND]),
+}
+
+
+def leave_escape(tab):
+    tab.click(NEW_ROUND)
+    if tab.texts("dialog[open]"):
+        tab.click("Leave")
+
+
+# What can happen on a later page.
+MEANWHILE = {
+    "nothing": lambda tab: None,
+    "a new round": leave_escape,
+    "another escape": lambda tab: (tab.escape(), tab.click("Biscuit: Copies")),
+    "a check": lambda tab: (tab.escape(), tab.click(*ANSWERS, "Check my answers")),
+}
+
+
+def check_coming_back(tab, left, meanwhile):
+    code, address, labels = LEFT[left]
+    if code:
+        tab.escape(code)
+    if address != "/":
+        tab.visit(address)
+    tab.click(*labels)
+    *as_left, _ = tab.screen()
+    tab.go_round()
+    MEANWHILE[meanwhile](tab)
+    stored = tab.stored()
+    tab.go_back_twice()
+    shown = tab.screen()
+    assert tab.stored() == stored, (left, meanwhile)
+
+    # Playing on over an unchecked escape would lose it. Any other game, or a link, is left alone,
+    # but for a question that may no longer be the right one.
+    if code or (stored and not stored[1] and left != "a friend's link"):
+        tab.move("location.reload()")
+        assert shown == tab.screen(), f"Back to {left}, after {meanwhile}, isn't like a reload"
+    else:
+        assert shown == [*as_left, None], f"Back to {left}, after {meanwhile}, changed it"
+
+
+def check_forward(tab):
+    tab.escape()
+    tab.go_round()
+    tab.go_back_twice()
+    tab.click(*ANSWERS, "Check my answers")
+    assert tab.move("history.go(2)"), "nothing was kept"
+    assert "You named 0 of 4" in tab.texts("main h2") and not tab.texts(".choices")
+
+
+def check_refused_storage(tab):
+    """What the browser wouldn't save is all that there is of the answers, so Back leaves it be."""
+    tab.escape()
+    tab.browser.run("Storage.prototype.setItem = () => { throw new DOMException('', 'QuotaExceededError') }")
+    tab.click(*ANSWERS, "Check my answers")
+    tab.visit(f"/?escape={FRIENDS}")
+    assert tab.move("history.back()"), "nothing was kept"
+    assert "You named 0 of 4" in tab.texts("main h2")
+
+
 def main():
     with open_site() as (browser, site):
         for goes_on in [False, True]:
             check_no_second_try(Tab(browser, site), goes_on)
+        for left, meanwhile in itertools.product(LEFT, MEANWHILE):
+            check_coming_back(Tab(browser, site), left, meanwhile)
+        check_forward(Tab(browser, site))
+        check_refused_storage(Tab(browser, site))
 
 
 main()
