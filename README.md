@@ -34,6 +34,7 @@ Until the answers are checked, the page tells nothing of the deal beyond whether
 - **A second click or tap** where "Check my answers" was does nothing for a second and a half. The rest of the page, and the keys, work at once.
 - **Leaving an unchecked escape asks first,** and leaving a checked one doesn't. If a new round would clear your own unchecked escape from behind a friend's link, the one question is "Leave your own escape without naming the habits?". "Cancel" changes nothing.
 - **A damaged link** shows your own escape if the tab keeps one, and otherwise a new game. A notice says which.
+- **Back or Forward to your own escape** shows what a reload would, which is a new game if the tab no longer keeps one. Going back to a game shows your escape instead if that's unchecked, since playing on would lose it. A question that was left open counts as canceled.
 
 ## The saved drawing
 
@@ -114,6 +115,7 @@ The secret isn't safe from a player who wants to cheat. A link holds the deal's 
 - That new rounds go by the second edition and bring all 24 deals, that trying again keeps the deal, and that the page's text is the same for every deal, as a chase starts, while the habits are being named, and after a call, but for whether it was right.
 - The clock: the countdown, pausing, studying, slow motion and stalls.
 - That your own escape, calls and answers are the same after a reload, or after a visit to a friend's link. Answers to a friend's link aren't kept. One test moves at random among links, reloads and ways to leave, beside a model of what the tab keeps.
+- That Back and Forward bring back no stale escape. test/back_and_forward.py leaves a page in nine states in Chromium, and changes the tab's escape before it returns.
 - That a second press where "Check my answers" was changes nothing, in 16 shapes of window.
 - That a rosette goes to the right park, isn't won from a link, and doesn't wipe out another tab's.
 - That the clock and the whole park are in view during a chase, in 80 shapes of window and after keys, wheels, swipes, pinches and resizes at random.

@@ -83,8 +83,9 @@ class Tab:
         self.visit(f"/?escape={FRIENDS}")
         self.visit("/")
 
-    def go_back_twice(self):
-        assert self.move("history.back()") and self.move("history.back()"), "nothing was kept"
+    def go(self, *steps):
+        for step in steps:
+            assert self.move(f"history.go({step})"), "the browser didn't keep the page"
 
 
 def check_no_second_try(tab, goes_on):
@@ -93,7 +94,7 @@ def check_no_second_try(tab, goes_on):
     tab.click(*ANSWERS, "Check my answers")
     if goes_on:
         tab.click("On to Blossom Walk")
-    tab.go_back_twice()
+    tab.go(-1, -1)
     expected = ["Blossom Walk", "You have the ball. They want it back."] if goes_on else [
         "Escaped from Puppy Green", "You named 0 of 4"]
     assert tab.texts("main h2")[:2] == expected, tab.texts("main h2")
@@ -140,10 +141,10 @@ def check_coming_back(tab, left, meanwhile):
         tab.visit(address)
     tab.click(*labels)
     *as_left, _ = tab.screen()
-    tab.go_round()
+    tab.visit("/?later")
     MEANWHILE[meanwhile](tab)
     stored = tab.stored()
-    tab.go_back_twice()
+    tab.go(-1)
     shown = tab.screen()
     assert tab.stored() == stored, (left, meanwhile)
 
@@ -159,19 +160,19 @@ def check_coming_back(tab, left, meanwhile):
 def check_forward(tab):
     tab.escape()
     tab.go_round()
-    tab.go_back_twice()
+    tab.go(-1, -1)
     tab.click(*ANSWERS, "Check my answers")
-    assert tab.move("history.go(2)"), "nothing was kept"
+    tab.go(1, 1)
     assert "You named 0 of 4" in tab.texts("main h2") and not tab.texts(".choices")
 
 
 def check_refused_storage(tab):
     """What the browser wouldn't save is all that there is of the answers, so Back leaves it be."""
     tab.escape()
-    tab.browser.run("Storage.prototype.setItem = () => { throw new DOMException('', 'QuotaExceededError') }")
+    tab.browser.run("Storage.prototype.setItem = () => { throw new DOMException() }")
     tab.click(*ANSWERS, "Check my answers")
     tab.visit(f"/?escape={FRIENDS}")
-    assert tab.move("history.back()"), "nothing was kept"
+    tab.go(-1)
     assert "You named 0 of 4" in tab.texts("main h2")
 
 

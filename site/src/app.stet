@@ -1,3 +1,4 @@
+import browser
 import icons { Icon }
 import router
 import widgets/dialog
@@ -12,6 +13,7 @@ import ./rules/quiz { Quiz }
 import ./rules/runners { Dog }
 import ./rules/share
 import ./sound
+import ./views/calling
 import ./views/guide { HabitGuide }
 import ./views/help { Help }
 import ./views/pack { Pack }
@@ -60,6 +62,7 @@ live commands = [
 
 var listener = shortcuts.Listener()
 var shows_help = false
+var restarts = 0
 
 fn open_help() {
   game.pause()
@@ -77,6 +80,8 @@ fn press_key(event: KeyEvent) {
 }
 
 task open_escape {
+  restart on @restarts
+
   code = router.query("escape") else {
     game.restore_escape()
     return
@@ -91,6 +96,22 @@ task open_escape {
   }
 }
 
+// Back and Forward can bring this page back just as it was left, without loading it.
+task catch_up {
+  loop {
+    shown = await window.next_pageshow()
+    if not shown.persisted { continue }
+
+    // A question that was left open may no longer be the right one.
+    parks.visit.stop()
+    calling.ask_to_call.stop()
+    if game.start_over_if_stale() {
+      @shows_help = false
+      @restarts += 1
+    }
+  }
+}
+
 view Page() {
   <div
     class="page light"
@@ -101,7 +122,7 @@ view Page() {
     <Header/>
     <main>
       if game.phase is :studying | :escaped {
-        <Study run={game.run}/>
+        <Study key={@restarts} run={game.run}/>
       } else {
         <Stage/>
         <aside>

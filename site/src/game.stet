@@ -48,13 +48,27 @@ pub fn keeps_unchecked_escape() -> Bool {
   @kept.value is some(escape) and not escape.is_checked and share.decode(escape.code) is not none
 }
 
-pub fn new_round(place: Park) {
+fn deal(place: Park) {
   @run = Run(place, random_deal())
   @quiz = Quiz()
   @phase = :ready
   @is_from_link = false
+}
+
+pub fn new_round(place: Park) {
+  deal(place)
   clear_address()
   if @kept.value is not none { @kept.set(none) }
+}
+
+// Another page of this tab may have changed its escape since this one was left. If this one shows
+// that escape, or could be played over it, it goes back to how a page starts, and returns true.
+pub fn start_over_if_stale() -> Bool {
+  @kept.read_again()
+  @saved.read_again()
+  is_stale = not @is_from_link and (@phase == :escaped or keeps_unchecked_escape())
+  if is_stale { deal(@cabinet.next_park()) }
+  is_stale
 }
 
 // A reload would open the link again, and not what the player has gone on to.

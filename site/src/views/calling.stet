@@ -16,7 +16,7 @@ pub view CallButton(breed: Breed) {
   </button>
 }
 
-action ask_to_call(breed: Breed) {
+pub action ask_to_call(breed: Breed) {
   skip if running
 
   habit = game.quiz.guess(breed) else return

@@ -24,7 +24,7 @@ pub view ParkPicker() {
   </nav>
 }
 
-action visit(place: Park) {
+pub action visit(place: Park) {
   skip if running
 
   would_clear_own = game.keeps_unchecked_escape()
@@ -46,9 +46,7 @@ pub view Prizes() {
   live place = game.run.chase.park
 
   if game.is_from_link {
-    <button class="primary onward" on.click={visit(@place)}>
-      "Try this park yourself"
-    </button>
+    <button class="primary onward" on.click={visit(@place)}>"Try this park yourself"</button>
   } else {
     <ul class="prizes">
       for rosette in Rosette.all {
