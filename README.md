@@ -22,7 +22,7 @@ While a chase runs, countdown included, the clock and the whole park stay in vie
 - **Studying.** "Study the tracks", on the pause and loss cards, shows the try so far as an escape is shown, with no saving or link. The clock stays stopped. You can try again from there, or keep running if you'd only paused.
 - **Guesses** are free, and can be changed. In a replay before the answers are checked, a traced dog shows where it would aim if its guess were true. While you're studying and the traced dog has a guess, the last moment is shown like any other. After an escape, it's the curves alone.
 - **Calls.** While you're studying, and not after an escape, "Call it" says what's at stake, and commits a dog's guess if you agree. Each dog can be called once in a deal, and a call can't be taken back.
-- **A right call outfoxes the dog.** Its habit stays its guess, and can't go to another dog. From the next tick, the fox can't draw it back once it's chasing another dog. Other dogs still draw it, and while it's chasing the fox it's brushed and takes the ball as usual. Its aim is drawn in the chase and all through a replay, and it has a ring of stars from the moment of the call.
+- **A right call outfoxes the dog.** Its habit stays its guess, and can't go to another dog. From the next tick, the fox can't draw it back once it's chasing another dog. Other dogs still draw it, and while it's chasing the fox it's brushed and takes the ball as usual. Its aim is drawn in the chase and all through a replay, and it has a ring of stars from the moment of the call. After a call that follows a loss, the stars start with the next try.
 - **A wrong call** clears the guess, rules that habit out for that dog, and loses Insight for the deal. The dog chases as before.
 - **Trying again** keeps the guesses and calls, and so does an escape. A new deal clears them. A reload keeps them with an escape, and before one it deals again.
 - **A link** draws the chase that was run, whenever its calls were made, and shows none of the guesses or calls.
@@ -30,6 +30,8 @@ While a chase runs, countdown included, the clock and the whole park stay in vie
 Until the answers are checked, the page tells nothing of the deal beyond whether each call was right.
 
 ## Keeping your escape
+
+The page never clears your own unchecked escape unless you've agreed, and never unchecks a checked one.
 
 - **A second click or tap** where "Check my answers" was does nothing for a second and a half. The rest of the page, and the keys, work at once.
 - **Leaving an unchecked escape asks first,** and leaving a checked one doesn't. If a new round would clear your own unchecked escape from behind a friend's link, the one question is "Leave your own escape without naming the habits?". "Cancel" changes nothing.
@@ -40,9 +42,7 @@ Until the answers are checked, the page tells nothing of the deal beyond whether
 
 - **The file** is one SVG that needs nothing else, and is the same from any window. It has the whole park and the whole curves, whatever the zoom or the moment, with no runners or aims. Tracing a dog dims the other dogs' curves in it. Saving changes nothing on the page.
 - **A band below the park,** which only the file has, gives the title, the page's three figures, a key, and a line on the fine lines and the rings. The key has the fox and then each dog, with a sample of its curve, and is never dimmed.
-- **A dog's entry gives its real habit,** and never a guess. Until the answers are checked, only a dog that's been called rightly has one, and the others have just their names.
-
-**A question for the owner.** The ticket has every dog's entry give its habit, but "Save drawing" is offered before the answers are checked, when the file would give them away. So the secret comes first there. Should a file that's saved that early give all four habits anyway?
+- **A dog's entry gives its real habit,** and never a guess. Until the answers are checked, only a dog that's been called rightly has one, and the others have just their names. So a file that's saved before the check keeps the secret.
 
 ## How the brief was read
 
@@ -56,6 +56,13 @@ Hedges slow everyone, the dogs set off two seconds apart, and time slows while a
 The owner has settled these three. A link is offered before the habits are named, though a player can then look up their own answers in another tab. The way out counts from either side, like every gate. A new round is dealt at random, so one in 24 repeats the last.
 
 A link holds the fox's turns and the tick at which each dog was outfoxed, and not the curves. So it's played again by the edition of the rules that it was made with, and a change to how anyone moves needs a new edition (site/src/rules/habits.stet). New rounds go by the second. In a link from the first, the dog that runs straight keeps its aim 20 pixels off the fence, as the other three always do. Calls needed no new edition, since a link with none plays as it always did.
+
+## Limits
+
+- A key that's already held, or a pointer at rest, doesn't steer when a chase resumes.
+- A link that the browser won't copy is shown nowhere else.
+- The drawing's heading is cramped on a phone on its side.
+- If the browser refuses to store anything, a notice says so, and an escape and its answers don't outlast a reload.
 
 ## The rules
 
