@@ -15,7 +15,7 @@ It's HTML and SVG, written in Stet. Stet's pages are experimental, and this one 
 
 ## Keeping the park in view
 
-While a chase runs, countdown included, the clock and the whole park stay in view, and the page can't be scrolled. Turning or resizing the window brings them back into view, and the chase goes on. If they can't both be shown, as when the page has been pinched to zoom in, the chase pauses and a notice says why.
+While a chase runs, countdown included, the clock and the whole park stay in view, and the page can't be scrolled. Turning or resizing the window brings them back into view, and the chase goes on. If they can't both be shown, as when the page has been pinched to zoom in, the chase pauses and its card says why.
 
 ## Studying and calling
 

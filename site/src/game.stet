@@ -2,7 +2,6 @@
 import json { Json }
 import router
 import storage
-import widgets/toasts
 import ./controls
 import ./layout { Layout }
 import ./rules/habits { Deal }
@@ -36,6 +35,7 @@ pub var run = Run(@cabinet.next_park(), random_deal())
 pub var quiz = Quiz()
 pub var is_from_link = false
 pub var countdown = 0
+pub var was_out_of_view = false
 pub live can_keep_running = @phase is :paused | :studying and @run.chase.outcome is none
 
 // How far the picture has got from the tick before to the latest one, from 0 to 1.
@@ -81,6 +81,7 @@ pub fn start() {
   sound.wake()
   controls.let_go()
   Window.scroll_into_view("play")
+  @was_out_of_view = false
   @phase = :running
 }
 
@@ -241,10 +242,7 @@ task keep_in_view {
     if not is_in_view() { break }
   }
 
-  toasts.show(
-    "The chase can't run with part of the park out of view. Zoom out, or make the window larger.",
-    kind: :warning,
-  )
+  @was_out_of_view = true
   pause()
 }
 

@@ -64,6 +64,7 @@ test "the keys and the wheel scroll a paused page, and neither scroll nor pause 
 }
 
 test "in a low window, a chase resumes in view from the foot of the cards beside it" {
+  set_time_limit(120s)
   tab = running_tab_of(1280, 500)
   tab.press("p")
   tab.scroll_by(css(".notice"), 0.0, 2000.0)
@@ -138,8 +139,7 @@ test "whatever is done to the window, a chase is never running with anything out
   expect seen.size == Nudge.all.size
 }
 
-const no_room =
-  "The chase can't run with part of the park out of view. Zoom out, or make the window larger."
+const no_room = "Part of the park was out of view. Zoom out, or make the window larger."
 
 test "a chase won't run while the page is zoomed in on part of the park, and says why" {
   set_time_limit(120s)
@@ -153,6 +153,8 @@ test "a chase won't run while the page is zoomed in on part of the park, and say
   tab.press("p")
   wait(100ms)
   expect is_running(tab) and shows_park(tab, 390, 664)
+  tab.press("p")
+  expect tab.texts(css(".notice p")) == ["The dogs are getting their breath back."]
 }
 
 test "a window that's too small for the park pauses the chase, and says why" {

@@ -30,7 +30,11 @@ pub view Stage() {
           <p class="countdown" key={game.countdown}>{game.countdown}</p>
         }
         :paused => <Card title="Paused" button="Keep running" on.press={game.start()}>
-          <p>"The dogs are getting their breath back."</p>
+          if game.was_out_of_view {
+            <p>"Part of the park was out of view. Zoom out, or make the window larger."</p>
+          } else {
+            <p>"The dogs are getting their breath back."</p>
+          }
         </Card>
         :lost => <Loss/>
         :studying | :escaped => {}
