@@ -96,7 +96,7 @@ A link holds the fox's turns and the tick at which each dog was outfoxed, and no
 
 **Links** (share.stet). A link opens nothing but an escape. That a good link opens, and brings back the same escape, is only tested.
 
-**Your own escape** (app.stet). The page starts a new round only after it has found that the tab keeps no unchecked escape, or after a yes in a dialog. That it finds a kept escape rightly, what the dialog asks, and that no chase is played over a kept escape, are only tested.
+**Your own escape** (app.stet). A new round clears the tab's escape only after the page has found that it isn't unchecked, or after a yes in a dialog. Finding that out, what the dialog asks, that a later escape doesn't replace an unchecked one, and that a checked one stays checked, are only tested.
 
 **The saved drawing's key** (views/poster.stet). Once the answers are checked, a dog's label is its name and the habit that it was dealt, whatever was guessed. Before that it's the name alone, unless the dog was called rightly in this deal, when it has the habit too. That each habit has the right words, and that each label is beside its own dog's sample, are only tested.
 

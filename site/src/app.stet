@@ -45,6 +45,7 @@ claim before game.new_round(_) {
   game.keeps_unchecked_escape returned false or dialog.confirm returned true
 }
 
+// Only these write to storage, so other code can't clear it by another way.
 claim never uses Storage.set except [
   game.new_round,
   game.keep_escape,
