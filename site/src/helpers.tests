@@ -3,6 +3,7 @@ import page { Rect }
 import test_tabs { BrowserTab, becomes_true, css, open_tab, wait }
 import ./layout { Layout }
 import ./rules/geometry { Heading, Point, angle_between }
+import ./rules/links
 import ./rules/park { Park }
 import ./rules/players
 import ./rules/run { Run }
@@ -115,6 +116,8 @@ pub fn escape_from(tab: BrowserTab, place: Park) {
 
     play(tab, place, 900, nerve: nerve)
   }
+
+  expect tab.is_visible("Escaped from {place.title}")
 }
 
 // Runs for half a second without steering, and works out the deal from where the dogs then face.
@@ -182,12 +185,35 @@ pub fn name_habits(tab: BrowserTab, habits: List<Text>) {
   for i, dog in ["Dash", "Domino", "Fifi", "Biscuit"] { tab.click("{dog}: {habits[i]}") }
 }
 
+pub fn check_answers(tab: BrowserTab, habits: List<Text>) {
+  name_habits(tab, habits)
+  tab.click("Check my answers")
+}
+
+pub fn link_tab(code: Str) -> BrowserTab { open_tab("/?escape={code}") }
+
+// A tab that shows `links.sample()`.
+pub fn sample_tab() -> BrowserTab { link_tab(links.first[2]) }
+
 // Makes this the player's own escape, with nothing guessed, as if they had just got out.
-pub fn keep_escape(tab: BrowserTab, code: Str) {
+pub fn plant_escape(tab: BrowserTab, code: Str) {
   tab.store(
     :session,
     "escape",
     `{"code":"CODE","guesses":[],"is_checked":false}`.replace("CODE", code),
   )
   tab.reload()
+}
+
+pub fn planted_escape_tab(code: Str) -> BrowserTab {
+  tab = open_tab("/")
+  plant_escape(tab, code)
+  tab
+}
+
+// A tab whose player has really got out of Puppy Green, in whichever deal came.
+pub fn played_escape_tab() -> BrowserTab {
+  tab = running_tab()
+  escape_from(tab, :green)
+  tab
 }

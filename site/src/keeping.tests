@@ -1,14 +1,11 @@
 // The player's own escape, as links and the tab's history come and go.
 import random
 import test_tabs { BrowserTab, css, open_tab }
-import ./helpers { guesses, keep_escape, name_habits }
+import ./helpers { check_answers, guesses, plant_escape, planted_escape_tab }
 import ./layout { Layout }
-import ./rules/links
+import ./rules/links { green_habits }
 
 with test_tabs, Layout = helpers.Unmeasured {}
-
-// These are the right answers for `links.green`, and all wrong for `links.moon`.
-const first_deal: List<Text> = ["Runs straight", "Aims ahead", "Cuts off", "Copies"]
 
 const own_question = "Leave your own escape without naming the habits?"
 const plain_question = "Leave without naming the habits?"
@@ -17,17 +14,6 @@ const plain_notice = "That link doesn't hold a whole escape, so here's a new gam
 const friends_link = "/?escape={links.moon}"
 const damaged_link = friends_link.first_bytes(200)
 
-fn escaped_tab() -> BrowserTab {
-  tab = open_tab("/")
-  keep_escape(tab, links.green)
-  tab
-}
-
-fn check(tab: BrowserTab, habits: List<Text>) {
-  name_habits(tab, habits)
-  tab.click("Check my answers")
-}
-
 fn questions(tab: BrowserTab) -> List<Text> { tab.texts(css("dialog h2")) }
 
 fn is_new_game(tab: BrowserTab, park: Str) -> Bool {
@@ -35,10 +21,10 @@ fn is_new_game(tab: BrowserTab, park: Str) -> Bool {
 }
 
 test "trying a friend's park asks before it clears your own escape" {
-  tab = escaped_tab()
+  tab = planted_escape_tab(links.green)
   tab.click("Dash: Copies")
   tab.visit(friends_link)
-  check(tab, first_deal)
+  check_answers(tab, green_habits)
   answers = tab.screen()
   tab.click("Try this park yourself")
   expect questions(tab) == [own_question]
@@ -60,10 +46,10 @@ type Kept = nothing | unreadable | unchecked | checked
 test "leaving a friend's link half named asks just one question" {
   (tab, kept) = (open_tab("/"), each(Kept.all))
   if kept != :nothing {
-    keep_escape(tab, if kept == :unreadable { "green-3-i" } else { links.green })
+    plant_escape(tab, if kept == :unreadable { "green-3-i" } else { links.green })
   }
 
-  if kept == :checked { check(tab, first_deal) }
+  if kept == :checked { check_answers(tab, green_habits) }
   tab.visit(friends_link)
   tab.click("Conker Common, 0 rosettes")
   expect questions(tab) == [if kept == :unchecked { own_question } else { plain_question }]
@@ -72,12 +58,12 @@ test "leaving a friend's link half named asks just one question" {
 }
 
 test "a damaged link shows your own escape, which can still win Insight" {
-  tab = escaped_tab()
+  tab = planted_escape_tab(links.green)
   tab.click("Dash: Copies")
   tab.visit(damaged_link)
   expect tab.is_visible("Escaped from Puppy Green") and guesses(tab) == ["Copies", "", "", ""]
   expect tab.is_visible(own_notice) and not tab.is_visible(plain_notice)
-  check(tab, first_deal)
+  check_answers(tab, green_habits)
   expect tab.count(css("nav .ribbon-insight.won")) == 1
   tab.visit(damaged_link)
   expect tab.is_visible("You named 4 of 4") and tab.is_visible(own_notice)
@@ -85,7 +71,7 @@ test "a damaged link shows your own escape, which can still win Insight" {
 
 test "a damaged link opens a new game if the tab keeps no escape that can be read" {
   tab = open_tab("/")
-  if each(true, false) { keep_escape(tab, "green-3-i") }
+  if each(true, false) { plant_escape(tab, "green-3-i") }
   tab.visit(damaged_link)
   expect is_new_game(tab, "Puppy Green") and tab.is_visible(plain_notice)
 }
@@ -117,16 +103,16 @@ fn Model.make(edit self, move: Move, tab: BrowserTab, edit rng: random.Rng) {
       @load(tab.address())
     }
     :escape => if @screen == :game {
-      keep_escape(tab, links.green)
+      plant_escape(tab, links.green)
       self = Model { kept: :unchecked, screen: :own }
     }
     :guess => if can_guess {
-      habit = first_deal[rng.below(4)]
+      habit = green_habits[rng.below(4)]
       tab.click("Dash: {habit}")
       if @screen == :own { @guess = habit }
     }
     :check => if can_guess {
-      check(tab, first_deal.reversed())
+      check_answers(tab, green_habits.reversed())
       if @screen == :own { @kept = :checked }
     }
     :stay | :leave => {

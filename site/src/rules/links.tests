@@ -22,8 +22,7 @@ pub const second: List<Text> = [
 // This is `players.outfoxing_fifi`.
 pub const with_call = "2-green-0-aaaaadiiiiiiiiiiiiiiiiiiiiiiiiiiiiiiiiiiqqqqqniiiiiiiiiiaaaaadiiiiiiiiiiqqqqqqqqqqqqqqqqpiiiiiiiiiiiiiiiiiiiiiiiiiiiiiiiiiiiiiiiiiiiiiiiiiiiiiiiaaaaadiiaaaaaaaaqqqqqqqqqqqqqqqqqqqqqqqqpiiiiiiiqqqqqqqqaafiiiiiiiiiiiiiiiiiiiiiiiiiiiiiiiiiiiiiiiiiiiiiiiiiiiiiiiiiiiiiiiiiiiiiiiiiiiiiiiiiiiiiiiiiiiiiaaaaadiiiiiiiiiiaaaaaaaaaaaaaaaaqqqqoiiiiiiiiiiiiiiiiiiiiiiiiiiiaaaaadiiqqqqqniiiiiiiiiiaaaaaaaaqqqqqqqqaaaaaaaaqqqqqqqqqqqqqqqqqqqkiiiiqqqqqnii3qqqqqqqqqqqqqqqqpiiiiiiiqqqqqqqqaaaaaaaaiiiiiiiiiiiiiiiiiiiiiiiiiiiiiiiiiiiiiiiiqqqqqqqqaafiiiiiqqqqqqqqaaaaaaaaaaaaaaaaaaagiiiiiiiiiiiiiiiiiiiiiiiiiiiiiiiiiiiiiiiiiiiiiiiiiiiiqqqqqqqqaaaaaaaaiiiiiiiiqqqqqniiaaaaadi"
 
-// The first escape from Conker Common. In its deal Dash copies, Domino runs straight, Fifi aims
-// ahead and Biscuit cuts off.
+// The first escape from Conker Common.
 pub fn sample() -> Run {
   share.decode(first[2]) else panic("an old link no longer opens")
 }
@@ -31,3 +30,9 @@ pub fn sample() -> Run {
 // An escape from Puppy Green in the first deal, and one from the park with the longest name.
 pub const green = "2-green-0-aaaaiiiiiiahiiiiijiiqjiiiiiiiimihiiiiiihhiiiihiiiigiiihiiihiajjqqqqqqqqqqqqqqqqqliiiiiiihjaiiiiiijiipiiiiiiiiiqhiiiihiiiabjijijiaaaaaafjijijqoqqqqqqqqqqqqqqqqqqqqkiiiiiiiqniiiiaaaaaqqqqqiiiiagiiiiiiiinijiiiiiiiniiihiiiiiciiiijiiiijiiiiiiiiiniiiiiiiihiiiiiihiiigiihiiiiiijhaaaaaaaaaaaaaaaaaaiiiijiiiiiqkiihiiiiihiiiiiiiiiahiiiiiiiiiiiiiijiiiniiiihiiiioiihiihiihaaaaaahiiifjijiijjijaaaaaaaaeijiiiiiiiiiqkiiiiiiiidiiiiiiiiiiiiiiiiiiikiiiiiiiiibiiiiiiiiioiiiiiiiiiiiiiiiiiiiniiiiiiiiiaiiiiiiiiigiiiiiijiihiiiiijiiiiiijiiiijiqmihihihihdihiihii"
 pub const moon = "2-moon-22-aaaiiiiiiifiiiiiiiiikiiiiiiiiigiiiiiiiiiliiiiiiiiigiiiijiiiihiiiiiijiigiiijiiiijmiiiiiijiicijjijjjjjqpqqqqqqqqqqqqqqqqnieiijiiiiiimiiiiiiiiigiiiiijiiioaadqqoiiioihiiiiiiiagiiiiiiiimiiiiiiiiiliiiiiiiiieiiiiiiiiioiiiiihiiifiiiihiiihkaagggqqqqqqqqqqqqqqoiiiiiiiiiqiiiiiiiiifiiiiiiiqqqqaaaeiiiiagiiiiiiii2qkiiiiiihiiiiiiihiiiahiiiiiiijjiiiiiiijihiijiiijijqqqqqqqqqqqqqqqqqqqqniiiiiiiiiliiiiiiiiiciiiiiiiiiiiiiiiiiiieiiiiiiiiiqliiiiiiiiahiiiijiiiiiiiiiiiiimiihiiiiiibiiiijiiiigiiiiiijiiqliiihiiiijiiiiiiiiighiiiiiiiiaeiijiiijiqniiihiiiibiiijiiiiifjijjaaaaaaaaaaaaaaaaaaaabiiiibiiiiijihjejiiiiiiiiqiiihiiiiidiiiiiiiiigiiiiiiiiiohiiiiiiiiniiihiiiiiaeiiiiiiiimiiiiiiiiiqihiihiihiahiiiijiiidjjjjkaaaaaaaaaaaaciqkiiiiiiiihiiiiiiiiidiiiiiiiiijijiiiiiiihiiiiiiiiigijiiiiiiiniiiiiiiiidiijiijiijqlhiihihhiadaaaaaaaaaaaaaaaaadaeiiiiiiijqohiiiiiiiaaiiijiiiimiiiiiiiiihjiiiiiiiiqkiiiiiihieiiiiiiiiihiiiiiiiiiciiiijiiiiqniiihiiihjiihiihiihdhiiiihiiiafjjkaaaaaaaaaaaaaaaaaaiiiiiiiciiiiiiiiiqmiiiiiiiihiiiihiiiiaiiiiiiiiihiiiiiiiiieiiiiiiiiiqliiiiiiiimiihiiiiiiafiiiiiiiiliiiiiiiiiniiiiihiiibiiiiiiiiilihjhjhijhiiiiiiiiiimi"
+
+// The right answers for Dash, Domino, Fifi and Biscuit in those three escapes. No dog has the same
+// habit in `green` as in `moon`.
+pub const sample_habits: List<Text> = ["Copies", "Runs straight", "Aims ahead", "Cuts off"]
+pub const green_habits: List<Text> = ["Runs straight", "Aims ahead", "Cuts off", "Copies"]
+pub const moon_habits: List<Text> = ["Cuts off", "Copies", "Aims ahead", "Runs straight"]

@@ -5,15 +5,9 @@ import ../helpers {
 }
 import ../rules/links
 import ../rules/players
-import ../rules/runners { Habit }
 import ../layout
 
 with test_tabs, layout.Layout = helpers.Unmeasured {}
-
-fn try_again_and_escape(tab: BrowserTab) {
-  escape_from(tab, :green)
-  expect tab.is_visible("Escaped from Puppy Green")
-}
 
 test "a call needs a guess, says what's at stake, and can be thought better of" {
   tab = helpers.running_tab()
@@ -49,14 +43,10 @@ test "a wrong call says only what the dog doesn't do, is never made again, and l
   pause_and_study(tab)
   expect tab.is_visible("Dash: Call it") and not tab.is_visible("Domino: Call it")
 
-  try_again_and_escape(tab)
+  escape_from(tab, :green)
   tab.reload()
   expect tab.is_disabled("Domino: Copies") and tab.count(css(".choices [disabled]")) == 1
-  for choice in ["Dash: Runs straight", "Domino: Aims ahead", "Fifi: Cuts off", "Biscuit: Copies"] {
-    tab.click(choice)
-  }
-
-  tab.click("Check my answers")
+  helpers.check_answers(tab, links.green_habits)
   expect tab.is_visible("You named 4 of 4") and tab.is_visible("Insight: not this time")
   expect tab.count(css("nav .ribbon-escape.won")) == 1
     and tab.count(css(".ribbon-insight.won")) == 0
@@ -74,7 +64,7 @@ test "a right call and a guess are both filled in after an escape, until a new d
     and tab.count(css(".greyhound .aim, .greyhound .stars")) == 2
   lose_and_study(tab)
 
-  try_again_and_escape(tab)
+  escape_from(tab, :green)
   expect guesses(tab) == ["Runs straight", "", "Cuts off", ""]
     and not tab.is_visible("Fifi: Call it")
   expect tab.count(css(".greyhound .choices [disabled]")) == 4
@@ -161,7 +151,7 @@ test "with all four outfoxed, four aims are drawn, and an unsteered fox is caugh
   tab = first_deal_tab()
   lose_and_study(tab)
   first_try = drawn_curves(tab)
-  for i, breed in Breed.all { call(tab, breed.dog_name, words.habit_name(Habit.all[i])) }
+  for i, breed in Breed.all { call(tab, breed.dog_name, links.green_habits[i]) }
   tab.click("Trace Dash")
   tab.type("Moment", "0")
   expect tab.count(css(".aim")) == 4 and tab.count(css(".guessed-aim")) == 0
@@ -192,10 +182,7 @@ test "in every deal, the page says the same things but for whether the call was 
     if deals.has(deal) { continue }
     deals.add(deal)
     pause_and_study(tab)
-    for i, breed in Breed.all {
-      tab.click("{breed.dog_name}: {words.habit_name(Habit.all[i])}")
-    }
-
+    helpers.name_habits(tab, links.green_habits)
     tab.click("Trace Fifi")
     tab.type("Moment", "0")
     before.add(tab.screen())

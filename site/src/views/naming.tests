@@ -1,12 +1,10 @@
 // A second press where "Check my answers" was. These need Chromium's layout.
 import random
 import test_tabs { BrowserTab, css, wait }
-import ../helpers { keep_escape, name_habits }
-import ../rules/links
+import ../helpers { plant_escape, name_habits }
+import ../rules/links { green_habits }
 
 with test_tabs
-
-const first_deal: List<Text> = ["Runs straight", "Aims ahead", "Cuts off", "Copies"]
 
 // Clicks or taps whatever is at this point of the window.
 fn press_at(tab: BrowserTab, x: F64, y: F64, is_tap: Bool) {
@@ -26,8 +24,8 @@ test "pressing the same spot again leaves the answers showing, and going on late
   (width, is_tap) = each((1280, false), (390, true))
   tab = test_tabs.open_tab("/")
   tab.resize(width, 800)
-  keep_escape(tab, links.green)
-  name_habits(tab, first_deal)
+  plant_escape(tab, links.green)
+  name_habits(tab, green_habits)
   tab.hover("Check my answers")
   button = tab.bounding_box("Check my answers")
   for _ in 0..3 {
@@ -55,8 +53,8 @@ test "in any window, whatever has come under the spot, pressing it again changes
       tab = test_tabs.open_tab("/")
       tab.resize(width, height)
       code = [links.green, links.moon][rng.below(2)]
-      if rng.below(3) == 0 { tab.visit("/?escape={code}") } else { keep_escape(tab, code) }
-      name_habits(tab, first_deal)
+      if rng.below(3) == 0 { tab.visit("/?escape={code}") } else { plant_escape(tab, code) }
+      name_habits(tab, green_habits)
 
       // Otherwise Stet may take the check for the second half of a double press on the last guess.
       wait(1s)
@@ -80,10 +78,8 @@ test "in any window, whatever has come under the spot, pressing it again changes
 }
 
 test "a checked escape can be left at once by another spot, or by the keys" {
-  tab = test_tabs.open_tab("/")
-  keep_escape(tab, links.green)
-  name_habits(tab, first_deal)
-  tab.click("Check my answers")
+  tab = helpers.planted_escape_tab(links.green)
+  helpers.check_answers(tab, green_habits)
   if each(true, false) {
     tab.click("Blossom Walk, 0 rosettes")
   } else {

@@ -1,14 +1,12 @@
 import html
-import test_tabs { BoundingBox, BrowserTab, TestFile, css, open_tab, wait }
-import ../helpers { name_habits }
+import test_tabs { BoundingBox, BrowserTab, TestFile, css, wait }
+import ../helpers { check_answers, link_tab, name_habits }
 import ../rules/geometry { Point }
-import ../rules/links
+import ../rules/links { green_habits }
 import ../rules/share
 import ../layout
 
 with test_tabs, layout.Layout = helpers.Unmeasured {}
-
-const first_deal: List<Text> = ["Runs straight", "Aims ahead", "Cuts off", "Copies"]
 
 const first_key: List<Text> = [
   "Fox",
@@ -25,14 +23,9 @@ fn save(tab: BrowserTab) -> TestFile {
   tab.downloads().last() else panic("nothing was saved")
 }
 
-fn answer(tab: BrowserTab) {
-  name_habits(tab, first_deal)
-  tab.click("Check my answers")
-}
-
 fn answered_tab(code: Str) -> BrowserTab {
-  tab = open_tab("/?escape={code}")
-  answer(tab)
+  tab = link_tab(code)
+  check_answers(tab, green_habits)
   tab
 }
 
@@ -94,10 +87,10 @@ test "the key gives the real habits, and not the player's answers" {
 test "until the answers are checked, the key has just the names, whatever has been guessed" {
   // The guesses are all right in the first, and all wrong in the second. The third had a right
   // call.
-  tab = open_tab("/?escape={each(links.green, links.moon, links.with_call)}")
+  tab = link_tab(each(links.green, links.moon, links.with_call))
   unnamed = save(tab)
   expect key_of(unnamed) == ["Fox", "Dash", "Domino", "Fifi", "Biscuit"]
-  name_habits(tab, first_deal)
+  name_habits(tab, green_habits)
   expect save(tab) == unnamed
 }
 
@@ -110,7 +103,7 @@ test "the file has the curves that were run, in every park and with a call" {
   set_time_limit(120s)
   code = each(links.second + [links.first[0], links.with_call])
   escape = share.decode(code) else panic("a link no longer opens")
-  expect curves_in(save(open_tab("/?escape={code}"))) == helpers.curves_of(escape)
+  expect curves_in(save(link_tab(code))) == helpers.curves_of(escape)
 }
 
 // All that saving might disturb: the words, the moment, the tracing, the zoom and the runners.
@@ -149,7 +142,7 @@ test "a phone saves the very same file as a desktop" {
     tab.resize(width, height)
     tab.set_dark_mode(width == 390)
     tab.visit("/?escape={links.green}")
-    answer(tab)
+    check_answers(tab, green_habits)
     save(tab)
   })
 

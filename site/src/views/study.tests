@@ -1,7 +1,10 @@
 import random
 import test_tabs { BrowserTab, css, open_tab, wait }
-import ../helpers { drawn, escape_from, name_habits, numbers, points, running_tab }
-import ../rules/links { sample }
+import ../helpers {
+  check_answers, drawn, escape_from, guesses, link_tab, name_habits, numbers, played_escape_tab,
+  points, running_tab, sample_tab,
+}
+import ../rules/links { sample, sample_habits }
 import ../rules/players { finished }
 import ../rules/run { Run }
 import ../rules/runners { Body, Breed, Habit }
@@ -10,8 +13,6 @@ import ../words
 import ../layout
 
 with test_tabs, layout.Layout = helpers.Unmeasured {}
-
-fn sample_tab() -> BrowserTab { open_tab("/?escape={share.encode(sample())}") }
 
 test "each dog's curve, sight lines and switches are drawn from its own chase" {
   (tab, escape) = (sample_tab(), sample())
@@ -54,7 +55,7 @@ test "the answers say which guesses were right, and what the others should have 
   expect tab.count(css(".answer")) == 0
   tab.click("Check my answers")
   expect tab.is_visible("You named 1 of 4") and tab.count(css(".choices")) == 0
-  expect tab.texts(css(".answer b")) == ["Copies", "Runs straight", "Aims ahead", "Cuts off"]
+  expect tab.texts(css(".answer b")) == sample_habits
   expect tab.texts(css(".answer > span"))
     == ["Right", "You said: Aims ahead", "You said: Cuts off", "You said: Runs straight"]
 }
@@ -104,9 +105,9 @@ test "until the answers are checked, the questions read the same whatever the de
   expect escapes.size > 2
   var unchecked = Set<List<Text>>(), checked = Set<List<Text>>()
   for escape in escapes {
-    tab = open_tab("/?escape={share.encode(escape)}")
+    tab = link_tab(share.encode(escape))
     blank = tab.texts(css("aside"))
-    name_habits(tab, ["Copies", "Runs straight", "Aims ahead", "Cuts off"])
+    name_habits(tab, sample_habits)
     tab.click("Trace Fifi")
     tab.type("Moment", "0")
     unchecked.add(blank + tab.texts(css("aside, .snapshot, .legend")))
@@ -121,8 +122,7 @@ test "where a dog aims is secret until the answers are checked" {
   tab = sample_tab()
   tab.type("Moment", "0")
   expect tab.count(css(".aim")) == 0
-  name_habits(tab, ["Copies", "Runs straight", "Aims ahead", "Cuts off"])
-  tab.click("Check my answers")
+  check_answers(tab, sample_habits)
   expect numbers(tab, ".dalmatian .aim", "transform") == [400.0, 320.0]
   expect numbers(tab, ".poodle .aim", "transform") == [640.0, 320.0]
 }
@@ -161,9 +161,7 @@ fn deduce_habits(tab: BrowserTab) -> List<Text> {
 
 test "a whole round: escape by the keys, read the habits off the drawing, and win rosettes" {
   set_time_limit(300s)
-  tab = running_tab()
-  escape_from(tab, :green)
-  expect tab.is_visible("Escaped from Puppy Green")
+  tab = played_escape_tab()
   route = points(tab, ".fox-curve")
   expect route[0] == helpers.point_of(400.0, 320.0)
   expect route[route.size - 1].is_within(3900, helpers.point_of(925.0, 320.0))
@@ -171,8 +169,7 @@ test "a whole round: escape by the keys, read the habits off the drawing, and wi
   tab.click("Copy link")
   expect (tab.copied() else "").contains("/?escape=2-green-")
 
-  name_habits(tab, deduce_habits(tab))
-  tab.click("Check my answers")
+  check_answers(tab, deduce_habits(tab))
   expect tab.is_visible("You named 4 of 4")
   expect tab.texts(css(".prizes b")) == ["Escape", "Spiral: not this time", "Insight"]
   tab.click("On to Blossom Walk")
@@ -185,8 +182,7 @@ test "a whole round: escape by the keys, read the habits off the drawing, and wi
 
 test "an escape from a link wins nothing, and leaves the address when a new round begins" {
   tab = sample_tab()
-  name_habits(tab, ["Copies", "Runs straight", "Aims ahead", "Cuts off"])
-  tab.click("Check my answers")
+  check_answers(tab, sample_habits)
   tab.click("Try this park yourself")
   expect tab.attribute("Conker Common, 0 rosettes", "aria-pressed") == "true"
   expect tab.address() == "/" and tab.is_visible("Run!")
@@ -205,8 +201,7 @@ test "leaving a drawing with the habits half named asks first" {
 
 test "a copied link shows a friend the same drawing, with the habits still to name" {
   tab = sample_tab()
-  name_habits(tab, ["Copies", "Runs straight", "Aims ahead", "Cuts off"])
-  tab.click("Check my answers")
+  check_answers(tab, sample_habits)
   tab.click("Copy link")
   link = tab.copied() else panic("nothing was copied")
   (_, query) = link.cut('?')
@@ -229,8 +224,7 @@ test "a round that follows a link starts with no guesses, and can win rosettes" 
   tab = sample_tab()
   tab.set_frame_rate(20)
   tab.click("Mute")
-  name_habits(tab, ["Copies", "Runs straight", "Aims ahead", "Cuts off"])
-  tab.click("Check my answers")
+  check_answers(tab, sample_habits)
   tab.click("Puppy Green, 0 rosettes")
   tab.click("Run!")
   wait(1500ms)
@@ -259,44 +253,30 @@ test "an escape wins in its own park, and keeps what another tab has won meanwhi
     is_heard: false,
   )
   escape_from(tab, :blossom)
-  expect tab.is_visible("Escaped from Blossom Walk")
   expect tab.count(css("nav [aria-pressed=true] .ribbon-escape.won")) == 1
   expect tab.count(css("nav .ribbon-escape.won")) == 1
   expect tab.count(css("nav .ribbon-insight.won")) == 1
   expect tab.is_visible("Moonlight Heath, 1 rosette")
 
-  name_habits(tab, ["Copies", "Runs straight", "Aims ahead", "Cuts off"])
-  tab.click("Check my answers")
+  check_answers(tab, sample_habits)
   tab.click("Deal again here")
   expect tab.is_visible("Run!") and tab.texts(css("#play .bar h2")) == ["Blossom Walk"]
 }
 
-fn escaped_tab() -> BrowserTab {
-  tab = running_tab()
-  escape_from(tab, :green)
-  expect tab.is_visible("Escaped from Puppy Green")
-  tab
-}
-
 test "after a reload the drawing is still there, and naming its habits still wins a rosette" {
   set_time_limit(300s)
-  tab = escaped_tab()
+  tab = played_escape_tab()
   habits = deduce_habits(tab)
   tab.reload()
   expect tab.is_visible("Escaped from Puppy Green")
-  name_habits(tab, habits)
-  tab.click("Check my answers")
+  check_answers(tab, habits)
   expect tab.count(css("nav .ribbon-insight.won")) == 1
 }
 
 // All that an escape's screen holds: its words, the guesses, the rosettes and the curves.
 fn holdings(tab: BrowserTab) -> List<Text> {
-  guesses = Breed.all.flat_map(
-    breed => tab.texts(css(".{breed.name} .choices [aria-pressed=true]"))
-      .map(habit => "{breed.name}: {habit}")
-  )
   curves = Breed.all.filter_map(breed => tab.attribute(css(".{breed.name} .curve"), "d"))
-  guesses + curves + [tab.screen()]
+  guesses(tab) + curves + [tab.screen()]
 }
 
 fn expect_kept(tab: BrowserTab, way_out: Int) {
@@ -309,8 +289,7 @@ fn expect_kept(tab: BrowserTab, way_out: Int) {
     }
     else => {
       tab.visit("/?escape={share.encode(sample())}")
-      name_habits(tab, ["Copies", "Runs straight", "Aims ahead", "Cuts off"])
-      tab.click("Check my answers")
+      check_answers(tab, sample_habits)
       tab.back()
     }
   }
@@ -320,7 +299,7 @@ fn expect_kept(tab: BrowserTab, way_out: Int) {
 
 test "however far the naming has got, leaving the page and coming back changes nothing" {
   set_time_limit(300s)
-  tab = escaped_tab()
+  tab = played_escape_tab()
   var rng = random.new(1)
   for step in 0..12 {
     expect_kept(tab, step % 3)
@@ -328,7 +307,7 @@ test "however far the naming has got, leaving the page and coming back changes n
     tab.click("{breed.dog_name}: {words.habit_name(habit)}")
   }
 
-  name_habits(tab, ["Copies", "Runs straight", "Aims ahead", "Cuts off"])
+  name_habits(tab, sample_habits)
   for way_out in 0..3 { expect_kept(tab, way_out) }
   tab.click("Check my answers")
   for way_out in 0..3 { expect_kept(tab, way_out) }
@@ -396,7 +375,7 @@ test "a traced dog shows where each guess would have it aim, marked as a guess" 
 
 test "after an escape, a right guess aims just where the answer then does" {
   tab = sample_tab()
-  name_habits(tab, ["Copies", "Runs straight", "Aims ahead", "Cuts off"])
+  name_habits(tab, sample_habits)
   breed = each(Breed.all)
   tab.click("Trace {breed.dog_name}")
   tab.type("Moment", "400")
