@@ -5,16 +5,9 @@ A page test loads this page again instead, so it can't show what's stale in a ke
 """
 import itertools
 import json
-import pathlib
-import re
 
 from chromium import open_site, wait_for
-
-LINKS = pathlib.Path("site/src/rules/links.tests").read_text()
-OWN, FRIENDS = (re.search(f'{name} = "(.*)"', LINKS)[1] for name in ["green", "moon"])
-
-# These are all wrong for OWN.
-ANSWERS = ["Dash: Copies", "Domino: Cuts off", "Fifi: Aims ahead", "Biscuit: Runs straight"]
+from links import GREEN, MOON, WRONG_FOR_GREEN
 
 
 class Tab:
@@ -72,7 +65,7 @@ class Tab:
         kept = json.loads(self.browser.run("sessionStorage.escape ?? 'null'"))
         return kept and (kept["code"], kept["is_checked"], list(filter(None, kept["guesses"])))
 
-    def escape(self, code=OWN):
+    def escape(self, code=GREEN):
         """Makes this the player's own escape, as if they had just got out."""
         kept = json.dumps({"code": code, "guesses": [], "is_checked": False})
         self.browser.run(f"sessionStorage.escape = {json.dumps(kept)}")
@@ -80,7 +73,7 @@ class Tab:
 
     def go_round(self):
         """Opens a friend's link, and then the plain address."""
-        self.visit(f"/?escape={FRIENDS}")
+        self.visit(f"/?escape={MOON}")
         self.visit("/")
 
     def go(self, *steps):
@@ -91,7 +84,7 @@ class Tab:
 def check_no_second_try(tab, goes_on):
     tab.escape()
     tab.go_round()
-    tab.click(*ANSWERS, "Check my answers")
+    tab.click(*WRONG_FOR_GREEN, "Check my answers")
     if goes_on:
         tab.click("On to Blossom Walk")
     tab.go(-1, -1)
@@ -109,12 +102,12 @@ LEFT = {
     "a new game": (None, "/", []),
     "a pause": (None, "/", ["Run!", "Pause"]),
     "a question about a call": (None, "/", [*STUDY, "Fifi: Call it"]),
-    "an unchecked escape": (OWN, "/", ["Dash: Cuts off", "Trace Dash"]),
-    "a longer escape, and the help": (FRIENDS, "/", ["Help"]),
-    "a checked escape": (OWN, "/", [*ANSWERS, "Check my answers"]),
-    "a question about leaving": (OWN, "/", [NEW_ROUND]),
-    "a damaged link": (OWN, "/?escape=damaged", []),
-    "a friend's link": (None, f"/?escape={OWN}", ["Dash: Copies", NEW_ROUND]),
+    "an unchecked escape": (GREEN, "/", ["Dash: Cuts off", "Trace Dash"]),
+    "a longer escape, and the help": (MOON, "/", ["Help"]),
+    "a checked escape": (GREEN, "/", [*WRONG_FOR_GREEN, "Check my answers"]),
+    "a question about leaving": (GREEN, "/", [NEW_ROUND]),
+    "a damaged link": (GREEN, "/?escape=damaged", []),
+    "a friend's link": (None, f"/?escape={GREEN}", ["Dash: Copies", NEW_ROUND]),
 }
 
 
@@ -129,7 +122,7 @@ MEANWHILE = {
     "nothing": lambda tab: None,
     "a new round": leave_escape,
     "another escape": lambda tab: (tab.escape(), tab.click("Biscuit: Copies")),
-    "a check": lambda tab: (tab.escape(), tab.click(*ANSWERS, "Check my answers")),
+    "a check": lambda tab: (tab.escape(), tab.click(*WRONG_FOR_GREEN, "Check my answers")),
 }
 
 
@@ -161,7 +154,7 @@ def check_forward(tab):
     tab.escape()
     tab.go_round()
     tab.go(-1, -1)
-    tab.click(*ANSWERS, "Check my answers")
+    tab.click(*WRONG_FOR_GREEN, "Check my answers")
     tab.go(1, 1)
     assert "You named 0 of 4" in tab.texts("main h2") and not tab.texts(".choices")
 
@@ -170,8 +163,8 @@ def check_refused_storage(tab):
     """What the browser wouldn't save is all that there is of the answers, so Back leaves it be."""
     tab.escape()
     tab.browser.run("Storage.prototype.setItem = () => { throw new DOMException() }")
-    tab.click(*ANSWERS, "Check my answers")
-    tab.visit(f"/?escape={FRIENDS}")
+    tab.click(*WRONG_FOR_GREEN, "Check my answers")
+    tab.visit(f"/?escape={MOON}")
     tab.go(-1)
     assert "You named 0 of 4" in tab.texts("main h2")
 

@@ -8,20 +8,18 @@ import re
 import tempfile
 
 from chromium import open_site, wait_for
+from links import GREEN, MOON, ONE_FOR_EACH_PARK, RIGHT_FOR_GREEN, WITH_CALL
 
 # The reader's machine may not have the file's own font, and these others are wider than it.
 FONTS = ["", "DejaVu Serif", "monospace"]
-
-# These have an escape from every park.
-LINKS = re.findall(r'"(2-[a-z]+-\d+-\w+)"', pathlib.Path("site/src/rules/links.tests").read_text())
-
-ANSWERS = ["Dash: Runs straight", "Domino: Aims ahead", "Fifi: Cuts off", "Biscuit: Copies"]
 
 
 def save(browser, address, window, folder):
     browser.ask("Browser.setDownloadBehavior", behavior="allow", downloadPath=str(folder))
     browser.visit(address, *window)
-    for label in [*ANSWERS, "Check my answers", "Save drawing"]:
+
+    # Any four answers will do, since a checked escape's key gives the real habits.
+    for label in [*RIGHT_FOR_GREEN, "Check my answers", "Save drawing"]:
         browser.click(label)
     return wait_for("the download", lambda: next(
         (file for file in folder.glob("*.svg") if file.stat().st_size > 0), None))
@@ -58,7 +56,7 @@ def main():
     with tempfile.TemporaryDirectory() as scratch, open_site() as (browser, site):
         scratch = pathlib.Path(scratch)
         names = set()
-        for i, link in enumerate(LINKS):
+        for i, link in enumerate([*ONE_FOR_EACH_PARK, WITH_CALL, GREEN, MOON]):
             address = f"{site}/?escape={link}"
             desktop = save(browser, address, (1280, 800), scratch / f"desktop-{i}")
             phone = save(browser, address, (390, 800), scratch / f"phone-{i}")

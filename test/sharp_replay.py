@@ -4,19 +4,16 @@
 A page test can't read an SVG's pixels, so this is where blur is seen.
 """
 import base64
-import pathlib
 import random
-import re
 import struct
 import zlib
 
 from chromium import open_site, wait_for
-
-LINK = re.search(r'green = "(.*)"', pathlib.Path("site/src/rules/links.tests").read_text())[1]
+from links import GREEN
 
 
 def open_replay(browser, site, window):
-    browser.visit(f"{site}/?escape={LINK}", *window)
+    browser.visit(f"{site}/?escape={GREEN}", *window)
     wait_for("the drawing", lambda: browser.boxes(".curve"))
     settle(browser)
 
