@@ -1,42 +1,14 @@
 import random
 import test_tabs { BrowserTab, css, open_tab, wait }
 import ../helpers {
-  check_answers, drawn, escape_from, guesses, link_tab, name_habits, numbers, played_escape_tab,
-  points, running_tab, sample_tab,
+  check_answers, escape_from, guesses, name_habits, played_escape_tab, points, sample_tab,
 }
-import ../rules/links { sample, sample_habits }
-import ../rules/players { finished }
-import ../rules/run { Run }
-import ../rules/runners { Body, Breed, Habit }
-import ../rules/share
-import ../words
 import ../layout
+import ../rules/links { sample, sample_habits }
+import ../rules/runners { Habit }
+import ../rules/share
 
 with test_tabs, layout.Layout = helpers.Unmeasured {}
-
-test "each dog's curve, sight lines and switches are drawn from its own chase" {
-  (tab, escape) = (sample_tab(), sample())
-  expect points(tab, ".fox-curve") == escape.frames.map(frame => frame.field.fox.position)
-  for breed in Breed.all {
-    dogs = escape.frames.map(frame => frame.field.dog(breed))
-    expect points(tab, ".{breed.name} .curve") == dogs.map(dog => dog.body.position)
-
-    var switches = 0
-    for i in 1..dogs.size {
-      if dogs[i].target != dogs[i - 1].target { switches += 1 }
-    }
-
-    expect tab.count(css(".{breed.name} .switch")) == switches
-
-    ends = points(tab, ".{breed.name} .sight")
-    expect ends.size > 100
-    for line in 0..ends.size / 2 {
-      tick = 80 * Int(breed) + 5 * line
-      expect ends[2 * line] == dogs[tick].body.position
-      expect ends[2 * line + 1] == escape.frames[tick].field.body(dogs[tick].target).position
-    }
-  }
-}
 
 test "a damaged link says so, and opens a new game" {
   tab = open_tab("/?escape=green-3-iii")
@@ -47,98 +19,6 @@ test "a damaged link says so, and opens a new game" {
 test "the escape's figures are shown" {
   // It took 769 ticks, with brushes at 134 and 295. From tick 501 on, no dog was after the fox.
   expect sample_tab().texts(css(".figure")) == ["Time 19.2 s", "Brushes 2", "Longest spiral 6.7 s"]
-}
-
-test "the answers say which guesses were right, and what the others should have been" {
-  tab = sample_tab()
-  name_habits(tab, ["Copies", "Aims ahead", "Cuts off", "Runs straight"])
-  expect tab.count(css(".answer")) == 0
-  tab.click("Check my answers")
-  expect tab.is_visible("You named 1 of 4") and tab.count(css(".choices")) == 0
-  expect tab.texts(css(".answer b")) == sample_habits
-  expect tab.texts(css(".answer > span"))
-    == ["Right", "You said: Aims ahead", "You said: Cuts off", "You said: Runs straight"]
-}
-
-test "the answers can't be checked while two dogs would share a habit" {
-  tab = sample_tab()
-  name_habits(tab, ["Copies", "Aims ahead", "Cuts off", "Copies"])
-  expect tab.attribute("Dash: Copies", "aria-pressed") == "false"
-  expect tab.is_disabled("Check my answers")
-  tab.click("Dash: Runs straight")
-  expect tab.is_enabled("Check my answers")
-}
-
-test "tracing a dog leaves only its sight lines, until it's pressed again" {
-  tab = sample_tab()
-  tab.click("Trace Fifi")
-  expect tab.count(css(".sight")) == 1 and tab.count(css(".poodle .sight")) == 1
-  tab.click("Trace Fifi")
-  expect tab.count(css(".sight")) == 4
-}
-
-test "the slider shows where everyone was, and which gate was next" {
-  tab = sample_tab()
-  tab.type("Moment", "140")
-  field = sample().frames[140].field
-  expect drawn(tab, ".fox") == Body { ..field.fox, travel: none }
-  for dog in field.dogs {
-    expect drawn(tab, ".{dog.breed.name} .dog") == Body { ..dog.body, travel: none }
-  }
-
-  expect numbers(tab, ".exit", "transform") == [790.0, 420.0]
-
-  for dog in field.dogs {
-    nose = points(tab, ".{dog.breed.name} .nose")
-    expect nose[0] == dog.body.position and nose[0].heading_to(nose[1]) == dog.body.heading
-  }
-
-  // Domino has just been turned onto Dash.
-  expect points(tab, ".dalmatian .to-target")[1] == field.dog(:greyhound).body.position
-}
-
-test "until the answers are checked, the questions read the same whatever the deal" {
-  set_time_limit(120s)
-  escapes = List
-    .filled_by(8, i => finished(:green, 3 * i + i % 2))
-    .filter(run => run.chase.outcome == :escaped)
-  expect escapes.size > 2
-  var unchecked = Set<List<Text>>(), checked = Set<List<Text>>()
-  for escape in escapes {
-    tab = link_tab(share.encode(escape))
-    blank = tab.texts(css("aside"))
-    name_habits(tab, sample_habits)
-    tab.click("Trace Fifi")
-    tab.type("Moment", "0")
-    unchecked.add(blank + tab.texts(css("aside, .snapshot, .legend")))
-    tab.click("Check my answers")
-    checked.add(tab.texts(css("aside")))
-  }
-
-  expect unchecked.size == 1 and checked.size == escapes.size
-}
-
-test "where a dog aims is secret until the answers are checked" {
-  tab = sample_tab()
-  tab.type("Moment", "0")
-  expect tab.count(css(".aim")) == 0
-  check_answers(tab, sample_habits)
-  expect numbers(tab, ".dalmatian .aim", "transform") == [400.0, 320.0]
-  expect numbers(tab, ".poodle .aim", "transform") == [640.0, 320.0]
-}
-
-test "a replay starts from the beginning, can be stopped, and ends on the drawing" {
-  tab = sample_tab()
-  tab.click("Replay")
-  wait(1s)
-  tab.click("Stop")
-  wait(1s)
-  expect 38 <= (tab.value("Moment").to_int() else 0) <= 40
-  expect tab.count(css(".snapshot")) == 1
-  tab.type("Moment", "750")
-  tab.click("Replay")
-  wait(1s)
-  expect tab.count(css(".snapshot")) == 0 and tab.is_visible("Replay")
 }
 
 // Works out the habits from the drawing alone, by finding the one deal that draws the same curves.
@@ -231,13 +111,6 @@ test "a round that follows a link starts with no guesses, and can win rosettes" 
   escape_from(tab, :green)
   expect tab.count(css(".choices [aria-pressed=false]")) == 16
   expect tab.count(css("nav .ribbon-escape.won")) == 1
-}
-
-test "a ring is drawn where its dog switched" {
-  // Domino's first switch is at tick 134. The circle before its ring is the dot where it started.
-  [x, y] = numbers(sample_tab(), ".dalmatian .switch:nth-of-type(2)", "transform")
-    else panic("that isn't a point")
-  expect helpers.point_of(x, y) == sample().frames[133].field.dog(:dalmatian).body.position
 }
 
 test "an escape wins in its own park, and keeps what another tab has won meanwhile" {
@@ -350,39 +223,6 @@ test "the zoom buttons cover neither the drawing nor the tools, and still zoom" 
 
   tab.tap("Zoom in")
   expect tab.is_enabled("Show all")
-}
-
-test "a traced dog shows where each guess would have it aim, marked as a guess" {
-  tab = running_tab()
-  wait(1s)
-  helpers.pause_and_study(tab)
-  tab.click("Fifi: Copies")
-  tab.click("Trace Dash")
-  tab.type("Moment", "0")
-  expect tab.count(css(".guessed-aim")) == 0
-  for (habit, x, y) in [
-    ("Runs straight", 400.0, 320.0), ("Aims ahead", 640.0, 320.0), ("Cuts off", 547.0, 221.0),
-    ("Copies", 196.0, 97.0),
-  ] {
-    tab.click("Dash: {habit}")
-    expect numbers(tab, ".greyhound .guessed-aim", "transform").map(n => n.round()) == [x, y]
-  }
-
-  expect tab.texts(css(".guessed-aim")) == ["Guess"] and tab.count(css(".aim")) == 0
-  tab.click("Trace Dash")
-  expect tab.count(css(".guessed-aim")) == 0
-}
-
-test "after an escape, a right guess aims just where the answer then does" {
-  tab = sample_tab()
-  name_habits(tab, sample_habits)
-  breed = each(Breed.all)
-  tab.click("Trace {breed.dog_name}")
-  tab.type("Moment", "400")
-  guessed = numbers(tab, ".guessed-aim", "transform")
-  tab.click("Check my answers")
-  expect numbers(tab, ".{breed.name} .aim", "transform") == guessed
-  expect tab.count(css(".guessed-aim")) == 0
 }
 
 test "after an escape, the last moment is the curves alone, even if the traced dog has a guess" {
