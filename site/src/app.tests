@@ -1,11 +1,13 @@
 import test_tabs { BrowserTab, becomes_true, css, open_tab, wait }
-import ./helpers { drawn, is_in_view, muted_tab, points, running_tab, steer, watch_deal }
+import ./helpers {
+  check_answers, deduce_habits, drawn, is_in_view, muted_tab, played_escape_tab, points,
+  running_tab, steer, watch_deal,
+}
 import ./rules/chase { Outcome }
+import ./rules/park
 import ./rules/players { across }
 import ./rules/run { Run }
 import ./rules/runners { Body, Breed }
-import ./rules/share
-import ./rules/park
 
 with test_tabs, layout.Layout = helpers.Unmeasured {}
 
@@ -366,13 +368,6 @@ test "trying again stays in the same park" {
   expect tab.texts(css("#play .bar h2")) == ["Moonlight Heath"]
 }
 
-test "saved rosettes that can't be read leave the game playable" {
-  tab = muted_tab()
-  tab.store(:local, "rosettes", each("\{", `{"prizes":[{"place":"beach","rosette":"escape"}]}`))
-  tab.reload()
-  expect tab.is_visible("Run!") and tab.is_visible("Puppy Green, 0 rosettes")
-}
-
 test "the way out is in view in half of a laptop's screen" {
   tab = muted_tab()
   tab.resize(640, 720)
@@ -403,4 +398,25 @@ test "a dog that turns on the fox calls out You!, and one that's drawn off calls
   }
 
   expect heard.has("Brush!") and heard.has("You!") and heard.has("Woof!")
+}
+
+test "a whole round: escape by the keys, read the habits off the drawing, and win rosettes" {
+  set_time_limit(300s)
+  tab = played_escape_tab()
+  route = points(tab, ".fox-curve")
+  expect route[0] == helpers.point_of(400.0, 320.0)
+  expect route[route.size - 1].is_within(3900, helpers.point_of(925.0, 320.0))
+  expect tab.is_visible("Puppy Green, 1 rosette")
+  tab.click("Copy link")
+  expect (tab.copied() else "").contains("/?escape=2-green-")
+
+  check_answers(tab, deduce_habits(tab))
+  expect tab.is_visible("You named 4 of 4")
+  expect tab.texts(css(".prizes b")) == ["Escape", "Spiral: not this time", "Insight"]
+  tab.click("On to Blossom Walk")
+  expect tab.texts(css(".gates")) == ["Gates 0 of 6"] and tab.is_focused("Run!")
+
+  tab.reload()
+  expect tab.is_visible("Puppy Green, 2 rosettes")
+  expect tab.attribute("Blossom Walk, 0 rosettes", "aria-pressed") == "true"
 }

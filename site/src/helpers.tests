@@ -8,6 +8,7 @@ import ./rules/park { Park }
 import ./rules/players
 import ./rules/run { Run }
 import ./rules/runners { Body, Breed }
+import ./words
 
 // With this in place of the browser's layout, a test doesn't need Chromium just to play a round.
 pub data Unmeasured {}
@@ -179,6 +180,24 @@ pub fn call(tab: BrowserTab, dog: Str, habit: Str) {
   tab.click("{dog}: {habit}")
   tab.click("{dog}: Call it")
   tab.click(css("dialog button", text: "Call it"))
+}
+
+// Works out the habits from the drawing alone, by finding the one deal that draws the same curves.
+pub fn deduce_habits(tab: BrowserTab) -> List<Text> {
+  route = points(tab, ".fox-curve")
+  curves = Breed.all.map(breed => points(tab, ".{breed.name} .curve"))
+  runs = List.filled_by(24, deal => {
+    var run = Run(:green, deal)
+    for tick in 0..300 { run.step(route[tick].heading_to(route[tick + 1])) }
+    run
+  })
+
+  matching = runs.filter(run => {
+    Breed.all.all(breed => run.curve(:dog(breed), 0, 300) == curves[Int(breed)][..301])
+  })
+
+  expect matching.size == 1
+  matching[0].chase.field.dogs.map(dog => "{words.habit_name(dog.secret_habit())}")
 }
 
 pub fn name_habits(tab: BrowserTab, habits: List<Text>) {

@@ -1,11 +1,18 @@
-// The player's own escape, as links and the tab's history come and go.
+// The player's own escape, as reloads, links and new rounds come and go. Back and Forward are in
+// test/back_and_forward.py.
 import random
-import test_tabs { BrowserTab, css, open_tab }
-import ./helpers { check_answers, guesses, plant_escape, planted_escape_tab }
-import ./layout { Layout }
-import ./rules/links { green_habits }
+import test_tabs { BrowserTab, css, open_tab, wait }
+import ./helpers {
+  check_answers, deduce_habits, escape_from, guesses, name_habits, plant_escape, planted_escape_tab,
+  played_escape_tab, sample_tab,
+}
+import ./layout
+import ./rules/links { green_habits, sample, sample_habits }
+import ./rules/runners { Breed, Habit }
+import ./rules/share
+import ./words
 
-with test_tabs, Layout = helpers.Unmeasured {}
+with test_tabs, layout.Layout = helpers.Unmeasured {}
 
 const own_question = "Leave your own escape without naming the habits?"
 const plain_question = "Leave without naming the habits?"
@@ -18,6 +25,82 @@ fn questions(tab: BrowserTab) -> List<Text> { tab.texts(css("dialog h2")) }
 
 fn is_new_game(tab: BrowserTab, park: Str) -> Bool {
   tab.is_visible("Run!") and tab.texts(css("#play .bar h2")) == [park] and questions(tab) == []
+}
+
+test "after a reload the drawing is still there, and naming its habits still wins a rosette" {
+  set_time_limit(300s)
+  tab = played_escape_tab()
+  habits = deduce_habits(tab)
+  tab.reload()
+  expect tab.is_visible("Escaped from Puppy Green")
+  check_answers(tab, habits)
+  expect tab.count(css("nav .ribbon-insight.won")) == 1
+}
+
+// All that an escape's screen holds: its words, the guesses, the rosettes and the curves.
+fn holdings(tab: BrowserTab) -> List<Text> {
+  curves = Breed.all.filter_map(breed => tab.attribute(css(".{breed.name} .curve"), "d"))
+  guesses(tab) + curves + [tab.screen()]
+}
+
+fn expect_kept(tab: BrowserTab, way_out: Int) {
+  before = holdings(tab)
+  match way_out {
+    0 => tab.reload()
+    1 => {
+      tab.visit("/?escape=damaged")
+      tab.back()
+    }
+    else => {
+      tab.visit("/?escape={share.encode(sample())}")
+      check_answers(tab, sample_habits)
+      tab.back()
+    }
+  }
+
+  expect holdings(tab) == before
+}
+
+test "however far the naming has got, leaving the page and coming back changes nothing" {
+  set_time_limit(300s)
+  tab = played_escape_tab()
+  var rng = random.new(1)
+  for step in 0..12 {
+    expect_kept(tab, step % 3)
+    (breed, habit) = (Breed.all[rng.below(4)], Habit.all[rng.below(4)])
+    tab.click("{breed.dog_name}: {words.habit_name(habit)}")
+  }
+
+  name_habits(tab, sample_habits)
+  for way_out in 0..3 { expect_kept(tab, way_out) }
+  tab.click("Check my answers")
+  for way_out in 0..3 { expect_kept(tab, way_out) }
+}
+
+test "a kept escape that can't be read leaves the game playable" {
+  tab = open_tab("/")
+  tab.store(:session, "escape", each("\{", `{"code":"green-3-i","guesses":[],"is_checked":true}`))
+  tab.reload()
+  expect tab.is_visible("Run!")
+}
+
+test "an escape that was kept before there were calls still comes back" {
+  tab = open_tab("/")
+  kept = `{"code":"CODE","guesses":["mimic",null,null,null],"is_checked":false}`
+  tab.store(:session, "escape", kept.replace("CODE", links.second[0]))
+  tab.reload()
+  expect guesses(tab) == ["Copies", "", "", ""] and tab.count(css(".called")) == 0
+}
+
+test "leaving a drawing with the habits half named asks first" {
+  tab = sample_tab()
+  tab.click("Dash: Copies")
+  tab.click("Frost Gardens, 0 rosettes")
+  tab.click("Cancel")
+  expect tab.attribute("Dash: Copies", "aria-pressed") == "true"
+  tab.click("Frost Gardens, 0 rosettes")
+  tab.click("Leave")
+  expect tab.texts(css(".gates")) == ["Gates 0 of 8"]
 }
 
 test "trying a friend's park asks before it clears your own escape" {
@@ -72,8 +155,23 @@ test "a damaged link shows your own escape, which can still win Insight" {
 test "a damaged link opens a new game if the tab keeps no escape that can be read" {
   tab = open_tab("/")
   if each(true, false) { plant_escape(tab, "green-3-i") }
-  tab.visit(damaged_link)
+  tab.visit(each(damaged_link, "/?escape=green-3-iii"))
   expect is_new_game(tab, "Puppy Green") and tab.is_visible(plain_notice)
+}
+
+test "an escape that follows a damaged link is kept too, until the next round" {
+  set_time_limit(300s)
+  tab = helpers.muted_tab()
+  tab.visit("/?escape=damaged")
+  tab.click("Run!")
+  wait(1500ms)
+  escape_from(tab, :green)
+  tab.reload()
+  expect tab.is_visible("Escaped from Puppy Green")
+  tab.click("Frost Gardens, 0 rosettes")
+  tab.click("Leave")
+  tab.reload()
+  expect tab.is_visible("Run!")
 }
 
 type Screen = game | own | friend
@@ -153,6 +251,6 @@ test "wherever the player goes, their unchecked escape is kept until they agree 
   for _ in 0..150 {
     model.make(Move.all[rng.below(Move.all.size)], tab, edit rng)
     model.expect_shown(tab)
-    test_tabs.wait(2s)
+    wait(2s)
   }
 }

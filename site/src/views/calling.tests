@@ -3,9 +3,9 @@ import ../helpers {
   call, curves_of, drawn_curves, escape_from, first_deal_tab, guesses, lose_and_study,
   pause_and_study, spot,
 }
+import ../layout
 import ../rules/links
 import ../rules/players
-import ../layout
 
 with test_tabs, layout.Layout = helpers.Unmeasured {}
 
@@ -136,14 +136,6 @@ test "a reload and a link both draw a chase with a call in it, and only the relo
     opened.type("Moment", "540")
     expect opened.count(css(".called, .aim, .stars, .choices [disabled]")) == 0
   }
-}
-
-test "an escape that was kept before there were calls still comes back" {
-  tab = open_tab("/")
-  kept = `{"code":"CODE","guesses":["mimic",null,null,null],"is_checked":false}`
-  tab.store(:session, "escape", kept.replace("CODE", links.second[0]))
-  tab.reload()
-  expect guesses(tab) == ["Copies", "", "", ""] and tab.count(css(".called")) == 0
 }
 
 test "with all four outfoxed, four aims are drawn, and an unsteered fox is caught just as before" {

@@ -1,10 +1,10 @@
 import html
 import test_tabs { BoundingBox, BrowserTab, TestFile, css, wait }
-import ../helpers { check_answers, link_tab, name_habits }
+import ../helpers { check_answers, link_tab, name_habits, sample_tab }
+import ../layout
 import ../rules/geometry { Point }
 import ../rules/links { green_habits }
 import ../rules/share
-import ../layout
 
 with test_tabs, layout.Layout = helpers.Unmeasured {}
 
@@ -54,6 +54,15 @@ fn attributes(file: TestFile, class: Str, name: Str) -> List<Text> {
       none
     }
   })
+}
+
+test "the saved drawing is an SVG file with the same curves" {
+  tab = sample_tab()
+  tab.click("Save drawing")
+  [file] = tab.downloads() else panic("there should be one download")
+  expect file.name == "Escape from Conker Common.svg"
+  expect file.text().starts_with(`<svg xmlns="http://www.w3.org/2000/svg"`)
+  expect file.text().contains(tab.attribute(css(".poodle .curve"), "d") else "no curve")
 }
 
 test "the band has the title, the figures, the key and what the marks mean" {
