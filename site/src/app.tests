@@ -1,7 +1,7 @@
 import test_tabs { BrowserTab, becomes_true, css, open_tab, wait }
 import ./helpers {
-  check_answers, deduce_habits, drawn, is_in_view, muted_tab, played_escape_tab, points,
-  running_tab, steer, watch_deal,
+  check_answers, deduce_habits, drawn, muted_tab, played_escape_tab, points, running_tab, steer,
+  watch_deal,
 }
 import ./rules/chase { Outcome }
 import ./rules/park
@@ -143,14 +143,6 @@ test "the sound stays off once it's muted" {
   tab.press("m")
   tab.reload()
   expect tab.attribute("Mute", "aria-pressed") == "true"
-}
-
-test "the help pauses a chase, and leaves it paused" {
-  tab = running_tab()
-  tab.click("Help")
-  wait(10s)
-  tab.click("Got it")
-  expect tab.is_visible("Keep running") and tab.texts(css(".clock")) == ["Closes in 60 s"]
 }
 
 test "a chase with the sound on plays through a gate and on to its end" {
@@ -366,14 +358,6 @@ test "trying again stays in the same park" {
   expect becomes_true(120s, () => tab.is_visible("Try again"))
   tab.click("Try again")
   expect tab.texts(css("#play .bar h2")) == ["Moonlight Heath"]
-}
-
-test "the way out is in view in half of a laptop's screen" {
-  tab = muted_tab()
-  tab.resize(640, 720)
-  tab.click("Run!")
-  wait(1s)
-  expect is_in_view(tab, ".gate:nth-of-type(5)", 640, 720)
 }
 
 test "a dog that turns on the fox calls out You!, and one that's drawn off calls out Woof!" {

@@ -1,7 +1,8 @@
 // Keeping the clock and the park in view during a chase. These all need Chromium's layout.
 import random
 import test_tabs { BrowserTab, css, wait }
-import ./helpers { is_in_view, muted_tab }
+import ../helpers { is_in_view, muted_tab, pause_and_study }
+import ../layout
 
 with test_tabs
 
@@ -163,4 +164,31 @@ test "a window that's too small for the park pauses the chase, and says why" {
   tab.resize(150, 200)
   wait(100ms)
   expect not is_running(tab) and tab.is_visible(no_room)
+}
+
+// In these two the page is told that all is in view, so starting a chase has to be enough.
+test "on a phone, the whole park is in view after studying"
+    with layout.Layout = helpers.Unmeasured {} {
+  set_time_limit(120s)
+  tab = helpers.running_tab()
+  for (width, height) in [(320, 480), (390, 660), (844, 340)] {
+    tab.resize(width, height)
+    for way_back in ["Keep running", "Try again"] {
+      pause_and_study(tab)
+      tab.click("Biscuit: Copies")
+      tab.click(way_back)
+      wait(100ms)
+      expect is_in_view(tab, "svg.lawn", width, height)
+      expect is_in_view(tab, ".clock", width, height)
+    }
+  }
+}
+
+test "the way out is in view in half of a laptop's screen"
+    with layout.Layout = helpers.Unmeasured {} {
+  tab = muted_tab()
+  tab.resize(640, 720)
+  tab.click("Run!")
+  wait(1s)
+  expect is_in_view(tab, ".gate:nth-of-type(5)", 640, 720)
 }
