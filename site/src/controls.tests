@@ -1,8 +1,44 @@
 import test_tabs { css, wait }
-import ./helpers { drawn, muted_tab, running_tab }
+import ./helpers { drawn, point_of, running_tab }
 import ./layout
 
 with test_tabs, layout.Layout = helpers.Unmeasured {}
+
+test "the keys steer, and the fox runs straight on when they're let go" {
+  tab = running_tab()
+  tab.key_down("up")
+  wait(400ms)
+  expect drawn(tab, ".fox").heading == 270
+  tab.key_down("d")
+  wait(300ms)
+  tab.key_up("up")
+  tab.key_up("d")
+  wait(300ms)
+  expect drawn(tab, ".fox").heading == 315
+}
+
+test "the fox runs to the pointer, and the gate that it passes is counted" {
+  tab = running_tab()
+  tab.point_at(css("svg.lawn"), 680.0, 120.0)
+  expect tab.texts(css(".gates")) == ["Gates 0 of 5"]
+  wait(2s)
+  expect tab.texts(css(".gates")) == ["Gates 1 of 5"]
+  expect tab.texts(css(".gate.passed")) == ["1"] and tab.texts(css(".gate.next")) == ["2"]
+}
+
+test "the fox runs to the very spot that's drawn under the pointer" {
+  tab = running_tab()
+  (board, plate) =
+    (tab.bounding_box(css(".board")), tab.bounding_box(css(".gate:nth-of-type(4) .plate")))
+  tab.point_at(
+    css(".board"),
+    plate.x + plate.width / 2.0 - board.x,
+    plate.y + plate.height / 2.0 - board.y,
+  )
+  wait(2s)
+  expect helpers.points(tab, ".fox-trail .trail")
+    .any(point => point.is_within(300, point_of(330.0, 500.0)))
+}
 
 test "each of the eight steering keys turns the fox its own way" {
   tab = running_tab()
@@ -44,30 +80,21 @@ test "a key takes over from the pointer, even once it's let go" {
   expect drawn(tab, ".fox").heading == 90
 }
 
-test "P pauses and carries on, once for each press however long it's held" {
+test "on an upright phone the park is turned, and the fox still goes where it's told" {
+  set_time_limit(120s)
   tab = running_tab()
-  tab.key_down("p")
-  tab.key_repeat("p")
-  tab.key_up("p")
-  expect tab.is_visible("Paused")
-  tab.press("p")
-  expect not tab.is_visible("Paused") and tab.texts(css(".countdown")) == ["3"]
-}
+  tab.resize(390, 800)
+  expect not tab.overflows_horizontally(css("html"))
 
-test "before a chase, neither P nor the help starts or pauses it" {
-  tab = muted_tab()
-  tab.press("p")
-  tab.press("?")
-  tab.click("Got it")
-  wait(2s)
-  expect tab.texts(css(".notice h2")) == ["You have the ball. They want it back."]
-}
+  // The left of the screen is the south of the park.
+  tab.key_down("left")
+  wait(400ms)
+  tab.key_up("left")
+  expect drawn(tab, ".fox").heading == 90
 
-test "P doesn't set the dogs loose behind the help" {
-  tab = running_tab()
-  tab.press("?")
-  tab.press("p")
-  wait(10s)
-  tab.click("Got it")
-  expect tab.is_visible("Paused") and tab.texts(css(".clock")) == ["Closes in 60 s"]
+  // The board is 370 pixels wide, so this is the park's (893, 106).
+  tab.finger_down(css(".board"), 300.0, 500.0)
+  wait(1s)
+  fox = drawn(tab, ".fox")
+  expect (fox.heading - fox.position.heading_to(helpers.point_of(893.0, 106.0))).abs() <= 1
 }

@@ -2,6 +2,7 @@
 import page { Rect }
 import test_tabs { BrowserTab, becomes_true, css, open_tab, wait }
 import ./layout { Layout }
+import ./rules/chase { Outcome }
 import ./rules/geometry { Heading, Point, angle_between }
 import ./rules/links
 import ./rules/park { Park }
@@ -149,6 +150,26 @@ pub fn watch_deal(tab: BrowserTab) -> Int {
 pub fn first_deal_tab() -> BrowserTab {
   tab = muted_tab()
   while watch_deal(tab) != 0 { tab.click("Puppy Green, 0 rosettes") }
+  tab
+}
+
+// Deals until it gets a round that ends as wanted if the fox is left alone, and plays that out.
+pub fn lost_tab(ending: Outcome) -> BrowserTab {
+  tab = muted_tab()
+  deals = List.filled_by(24, deal => deal).filter(deal => {
+    var run = Run(:green, deal)
+    while run.chase.outcome is none { run.step(none) }
+    run.chase.outcome == ending
+  })
+
+  expect not deals.is_empty()
+  for _ in 0..400 {
+    if deals.has(watch_deal(tab)) { break }
+    tab.click("Puppy Green, 0 rosettes")
+  }
+
+  tab.set_frame_rate(10)
+  expect becomes_true(120s, () => tab.is_visible("Try again"))
   tab
 }
 

@@ -1,6 +1,8 @@
-import test_tabs
-import ../helpers
+import test_tabs { BrowserTab, css, wait }
+import ../helpers { lost_tab, running_tab }
 import ../layout
+import ../rules/park
+import ../rules/runners { Breed }
 
 with test_tabs, layout.Layout = helpers.Unmeasured {}
 
@@ -19,4 +21,44 @@ test "on a phone, each card fits over the park" {
       expect test_tabs.becomes_true(120s, () => tab.is_visible("Try again"))
     }
   }
+}
+
+test "running out of time says so, and wins nothing" {
+  set_time_limit(180s)
+  tab = lost_tab(:locked_in)
+  expect tab.texts(css(".notice h2, .notice p"))
+    == ["The park has closed", "You have one minute to get out."]
+  expect tab.texts(css(".clock")) == ["Closes in 0 s"]
+  expect tab.is_visible("Puppy Green, 0 rosettes")
+}
+
+test "losing the ball names the dog that took it" {
+  set_time_limit(180s)
+  (breed, name) = each((Breed.dalmatian, "Domino"), (Breed.poodle, "Fifi"))
+  expect lost_tab(:caught(breed)).texts(css(".notice h2")) == ["{name} got the ball back"]
+}
+
+// A tab in which the last dog has just left the fox.
+fn spiraling_tab(place: park.Park) -> BrowserTab {
+  tab = running_tab()
+  tab.click("{place.title}, 0 rosettes")
+  tab.click("Run!")
+  wait(1500ms)
+  for _ in 0..300 {
+    if tab.count(css(".dog.after-fox")) == 0 { break }
+    expect tab.count(css(".spiral")) == 0
+    helpers.play(tab, place, 1)
+  }
+
+  tab
+}
+
+test "a spiral is announced once nobody has chased the fox for three seconds" {
+  set_time_limit(180s)
+  tab = spiraling_tab(:green)
+  wait(2700ms)
+  expect tab.texts(css(".spiral")) == ["Nobody is chasing you…"]
+  wait(400ms)
+  expect tab.texts(css(".spiral")) == ["A spiral! They're all chasing each other."]
+  expect tab.count(css(".tether")) == 4
 }

@@ -1,6 +1,7 @@
 import test_tabs { css, wait }
 import ../helpers {
-  curves_of, drawn, drawn_curves, first_deal_tab, lose_and_study, pause_and_study, sample_tab, spot,
+  curves_of, drawn, drawn_curves, first_deal_tab, lose_and_study, lost_tab, pause_and_study,
+  sample_tab, spot,
 }
 import ../layout
 import ../rules/links { sample }
@@ -159,4 +160,16 @@ test "the zoom buttons cover neither the drawing nor the tools, and still zoom" 
 
   tab.tap("Zoom in")
   expect tab.is_enabled("Show all")
+}
+
+test "a whole minute's tracks can be studied, and a dog called from them" {
+  set_time_limit(180s)
+  tab = lost_tab(:locked_in)
+  tab.click("Study the tracks")
+  curves = helpers.drawn_curves(tab)
+  expect curves.all(curve => curve.size == 2401)
+  helpers.call(tab, "Dash", "Copies")
+  tab.click("Replay")
+  wait(61s)
+  expect tab.value("Moment") == "2400" and helpers.drawn_curves(tab) == curves
 }
