@@ -1,5 +1,5 @@
 import test_tabs { css, wait }
-import ./helpers { check_answers, escape_from, muted_tab, sample_tab }
+import ./helpers { check_answers, escape_from, muted_tab, planted_escape_tab, sample_tab }
 import ./layout
 import ./rules/links { sample_habits }
 
@@ -55,4 +55,17 @@ test "saved rosettes that can't be read leave the game playable" {
   tab.store(:local, "rosettes", each("\{", `{"prizes":[{"place":"beach","rosette":"escape"}]}`))
   tab.reload()
   expect tab.is_visible("Run!") and tab.is_visible("Puppy Green, 0 rosettes")
+}
+
+test "all three can be won in the last park, which offers only another deal" {
+  tab = planted_escape_tab(links.moon)
+  check_answers(tab, links.moon_habits)
+  expect tab.is_visible("You named 4 of 4") and tab.is_visible("Moonlight Heath, 3 rosettes")
+  expect tab.texts(css(".prizes b")) == ["Escape", "Spiral", "Insight"]
+  expect tab.count(css(".prizes .won")) == 3
+  expect tab.texts(css("button.onward")) == ["Deal again here"]
+  wait(2s)
+  tab.click("Deal again here")
+  expect tab.count(css("dialog")) == 0 and tab.is_visible("Run!")
+  expect tab.texts(css("#play .bar h2")) == ["Moonlight Heath"]
 }

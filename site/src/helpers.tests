@@ -153,8 +153,8 @@ pub fn first_deal_tab() -> BrowserTab {
   tab
 }
 
-// Deals until it gets a round that ends as wanted if the fox is left alone, and plays that out.
-pub fn lost_tab(ending: Outcome) -> BrowserTab {
+// Deals until it gets a round that ends as wanted if the fox is left alone, and starts that.
+pub fn losing_tab(ending: Outcome) -> BrowserTab {
   tab = muted_tab()
   deals = List.filled_by(24, deal => deal).filter(deal => {
     var run = Run(:green, deal)
@@ -169,6 +169,11 @@ pub fn lost_tab(ending: Outcome) -> BrowserTab {
   }
 
   tab.set_frame_rate(10)
+  tab
+}
+
+pub fn lost_tab(ending: Outcome) -> BrowserTab {
+  tab = losing_tab(ending)
   expect becomes_true(120s, () => tab.is_visible("Try again"))
   tab
 }

@@ -77,6 +77,16 @@ test "however far the naming has got, leaving the page and coming back changes n
   for way_out in 0..3 { expect_kept(tab, way_out) }
 }
 
+test "opening a checked escape wins its rosettes again, and opening an unchecked one wins none" {
+  tab = planted_escape_tab(links.green)
+  expect tab.is_visible("Puppy Green, 0 rosettes")
+  check_answers(tab, green_habits)
+  tab.store(:local, "rosettes", none)
+  expect tab.is_visible("Puppy Green, 0 rosettes")
+  tab.reload()
+  expect tab.is_visible("Puppy Green, 2 rosettes")
+}
+
 test "a kept escape that can't be read leaves the game playable" {
   tab = open_tab("/")
   tab.store(:session, "escape", each("\{", `{"code":"green-3-i","guesses":[],"is_checked":true}`))
@@ -150,6 +160,17 @@ test "a damaged link shows your own escape, which can still win Insight" {
   expect tab.count(css("nav .ribbon-insight.won")) == 1
   tab.visit(damaged_link)
   expect tab.is_visible("You named 4 of 4") and tab.is_visible(own_notice)
+}
+
+test "a damaged link stays in the address only until your escape has a new guess, or is checked" {
+  tab = planted_escape_tab(links.green)
+  tab.visit(damaged_link)
+  expect tab.address() == damaged_link
+  tab.click("Dash: Copies")
+  expect tab.address() == "/"
+  check_answers(tab, green_habits)
+  tab.visit(damaged_link)
+  expect tab.address() == "/"
 }
 
 test "a damaged link opens a new game if the tab keeps no escape that can be read" {

@@ -1,10 +1,16 @@
-import test_tabs { css, wait }
-import ../helpers { check_answers, drawn, name_habits, numbers, points, running_tab, sample_tab }
+import test_tabs { BrowserTab, css, wait }
+import ../helpers {
+  check_answers, drawn, link_tab, name_habits, numbers, points, running_tab, sample_tab,
+}
 import ../layout
 import ../rules/links { sample, sample_habits }
 import ../rules/runners { Body }
 
 with test_tabs, layout.Layout = helpers.Unmeasured {}
+
+fn moment(tab: BrowserTab) -> Int {
+  tab.value("Moment").to_int() else panic("a slider's value is a number")
+}
 
 test "the slider shows where everyone was, and which gate was next" {
   tab = sample_tab()
@@ -26,18 +32,42 @@ test "the slider shows where everyone was, and which gate was next" {
   expect points(tab, ".dalmatian .to-target")[1] == field.dog(:greyhound).body.position
 }
 
+test "the slider tells a screen reader its moment in seconds" {
+  tab = link_tab(links.green)
+  tab.type("Moment", "220")
+  expect tab.attribute("Moment", "aria-valuetext") == "5.5 s"
+}
+
 test "a replay starts from the beginning, can be stopped, and ends on the drawing" {
   tab = sample_tab()
   tab.click("Replay")
   wait(1s)
   tab.click("Stop")
   wait(1s)
-  expect 38 <= (tab.value("Moment").to_int() else 0) <= 40
+  expect 38 <= moment(tab) <= 40
   expect tab.count(css(".snapshot")) == 1
   tab.type("Moment", "750")
   tab.click("Replay")
   wait(1s)
   expect tab.count(css(".snapshot")) == 0 and tab.is_visible("Replay")
+}
+
+test "a click on the slider stops a replay there, and it then goes on from there" {
+  set_time_limit(120s)
+  tab = link_tab(links.green)
+  tab.click("Replay")
+  wait(1s)
+  slider = tab.bounding_box("Moment")
+  tab.point_at("Moment", slider.width / 2.0, slider.height / 2.0)
+  tab.pointer_down()
+  tab.pointer_up()
+  stopped_at = moment(tab)
+  expect 267 <= stopped_at <= 271 and tab.texts(css(".replay")) == ["Replay"]
+  wait(1s)
+  expect moment(tab) == stopped_at
+  tab.click("Replay")
+  wait(1s)
+  expect 38 <= moment(tab) - stopped_at <= 40
 }
 
 test "where a dog aims is secret until the answers are checked" {

@@ -1,5 +1,5 @@
 import test_tabs { BrowserTab, css, wait }
-import ../helpers { lost_tab, running_tab }
+import ../helpers { losing_tab, lost_tab, running_tab }
 import ../layout
 import ../rules/park
 import ../rules/runners { Breed }
@@ -21,6 +21,20 @@ test "on a phone, each card fits over the park" {
       expect test_tabs.becomes_true(120s, () => tab.is_visible("Try again"))
     }
   }
+}
+
+test "the clock warns of the last ten seconds, and of no others" {
+  set_time_limit(180s)
+  tab = losing_tab(:locked_in)
+  var plain = Set<Text>(), warned = Set<Text>()
+  while not tab.is_visible("Try again") {
+    wait(500ms)
+    for reading in tab.texts(css(".clock:not(.danger)")) { plain.add(reading) }
+    for reading in tab.texts(css(".clock.danger")) { warned.add(reading) }
+  }
+
+  expect plain.has("Closes in 11 s") and not warned.any(reading => plain.has(reading))
+  expect warned == Set.of(List.filled_by(11, seconds => "Closes in {seconds} s"))
 }
 
 test "running out of time says so, and wins nothing" {

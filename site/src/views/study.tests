@@ -1,7 +1,7 @@
 import test_tabs { css, wait }
 import ../helpers {
-  curves_of, drawn, drawn_curves, first_deal_tab, lose_and_study, lost_tab, pause_and_study,
-  sample_tab, spot,
+  call, check_answers, curves_of, drawn, drawn_curves, escape_from, first_deal_tab, link_tab,
+  lose_and_study, lost_tab, pause_and_study, sample_tab, spot,
 }
 import ../layout
 import ../rules/links { sample }
@@ -172,4 +172,26 @@ test "a whole minute's tracks can be studied, and a dog called from them" {
   tab.click("Replay")
   wait(61s)
   expect tab.value("Moment") == "2400" and helpers.drawn_curves(tab) == curves
+}
+
+const on_lines = "A dashed line joins a dog to its target, a thick one is the way it faces, and the next gate is yellow."
+const on_guesses = "In a replay, a traced dog shows where it would aim if your guess were true."
+
+test "a replay's legend tells of guesses until the check, and then of the crosshairs" {
+  tab = link_tab(links.green)
+  tab.type("Moment", "220")
+  expect tab.texts(css(".legend")) == ["{on_lines} {on_guesses}"]
+  check_answers(tab, links.green_habits)
+  expect tab.texts(css(".legend")) == ["{on_lines} The crosshairs are its aim."]
+}
+
+test "before the check, a replay's legend tells of an outfoxed dog's crosshairs too" {
+  set_time_limit(300s)
+  tab = first_deal_tab()
+  pause_and_study(tab)
+  call(tab, "Dash", "Runs straight")
+  escape_from(tab, :green)
+  tab.type("Moment", "220")
+  expect tab.texts(css(".legend"))
+    == ["{on_lines} Crosshairs are an outfoxed dog's aim. {on_guesses}"]
 }
