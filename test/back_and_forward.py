@@ -49,7 +49,7 @@ class Tab:
             self.settle()
 
     def texts(self, selector):
-        return [box["text"] for box in self.browser.boxes(selector)]
+        return self.browser.texts(selector)
 
     def screen(self):
         """The words, the buttons that are down, the moment, the curves and any dialog."""

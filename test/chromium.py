@@ -75,6 +75,28 @@ class Chromium:
         return self.run(f"""[...document.querySelectorAll("{selector}")].map(it => (
             {{...it.getBoundingClientRect().toJSON(), text: it.textContent}}))""")
 
+    def texts(self, selector):
+        return [box["text"] for box in self.boxes(selector)]
+
+    def hurry(self):
+        """Makes each of this page's frames a tenth of a second long, so that a chase is soon over."""
+        self.run("""{
+            const ask = requestAnimationFrame;
+            let real, hurried = 0;
+            window.requestAnimationFrame = draw => ask(now => {
+                if (now != real) [real, hurried] = [now, hurried + 100];
+                draw(hurried);
+            });
+        }""")
+
+    def fix_deal(self, deal):
+        """Has each page that's opened from now on deal this, in place of a random deal."""
+        self.ask("Page.enable")
+
+        # A deal is a random number's remainder by 24, and the very smallest numbers are drawn again.
+        self.ask("Page.addScriptToEvaluateOnNewDocument",
+                 source=f"crypto.getRandomValues = numbers => numbers.fill({2400 + deal})")
+
     def close(self):
         self.session = {}
         self.ask("Browser.close")
