@@ -1,9 +1,10 @@
 import browser
 import icons { Icon }
-import router
 import widgets/dialog
 import widgets/shortcuts
 import widgets/toasts
+import ./address
+import ./awards
 import ./controls
 import ./game
 import ./layout { BrowserLayout, Layout }
@@ -49,7 +50,7 @@ claim before game.new_round(_) {
 claim never uses Storage.set except [
   game.new_round,
   game.keep_escape,
-  game.award_rosettes,
+  awards.award,
   sound.toggle,
 ]
 
@@ -83,7 +84,7 @@ fn press_key(event: KeyEvent) {
 task open_escape {
   restart on @restarts
 
-  code = router.query("escape") else {
+  code = address.code() else {
     game.restore_escape()
     return
   }

@@ -1,14 +1,14 @@
 // The round that's being played, and the clock that drives it.
 import json { Json }
-import router
 import storage
+import ./address
+import ./awards
 import ./controls
 import ./layout { Layout }
 import ./rules/habits { Deal }
 import ./rules/geometry { pixel }
 import ./rules/park { Park }
 import ./rules/quiz { Call, Quiz }
-import ./rules/rosettes { Cabinet, Rosette }
 import ./rules/run { Run }
 import ./rules/runners { Breed, Field, Habit, ticks_per_second }
 import ./rules/share
@@ -20,9 +20,6 @@ const slow_motion = 0.55
 
 pub type Phase = ready | running | paused | lost | studying | escaped
 
-live saved = storage.slot("rosettes", Cabinet())
-pub live cabinet = @saved.value
-
 // The player's own escape, and how far they've got with naming its habits. This tab keeps it until
 // the next round, so that a reload neither loses it nor gives a second try at the answers.
 data KeptEscape { code: Text, guesses: List<Habit?>, is_checked: Bool, calls: List<Call?> = [] }
@@ -31,7 +28,7 @@ KeptEscape is Json
 live kept = storage.slot<KeptEscape?>("escape", none, area: :session)
 
 pub var phase = Phase.ready
-pub var run = Run(@cabinet.next_park(), random_deal())
+pub var run = Run(awards.cabinet.next_park(), random_deal())
 pub var quiz = Quiz()
 pub var is_from_link = false
 pub var countdown = 0
@@ -57,7 +54,7 @@ fn deal(place: Park) {
 
 pub fn new_round(place: Park) {
   deal(place)
-  clear_address()
+  address.clear()
   if @kept.value is not none { @kept.set(none) }
 }
 
@@ -65,15 +62,10 @@ pub fn new_round(place: Park) {
 // that escape, or could be played over it, it goes back to how a page starts, and returns true.
 pub fn start_over_if_stale() -> Bool {
   @kept.read_again()
-  @saved.read_again()
+  awards.read_again()
   is_stale = not @is_from_link and (@phase == :escaped or keeps_unchecked_escape())
-  if is_stale { deal(@cabinet.next_park()) }
+  if is_stale { deal(awards.cabinet.next_park()) }
   is_stale
-}
-
-// A reload would open the link again, and not what the player has gone on to.
-fn clear_address() {
-  if router.query("escape") is not none { router.replace("/") }
 }
 
 // This starts the chase, or resumes it.
@@ -110,7 +102,7 @@ pub fn show(take escape: Run) {
 
 fn keep_escape() {
   if @is_from_link or @phase != :escaped { return }
-  clear_address()
+  address.clear()
   guesses = Breed.all.map(breed => @quiz.guess(breed))
   @kept.set(KeptEscape {
     code: share.encode(@run),
@@ -163,11 +155,7 @@ pub fn check_guesses() {
 
 fn award_rosettes() {
   // A link can be opened again and again, and may be someone else's escape.
-  if @is_from_link { return }
-  place = @run.chase.park
-  for rosette in Rosette.all {
-    if rosette.is_earned(@run, @quiz) { @saved.change(it => it.add(place, rosette)) }
-  }
+  if not @is_from_link { awards.award(@run, @quiz) }
 }
 
 task play {

@@ -3,9 +3,9 @@ import browser
 import icons { Icon }
 import widgets/toasts
 import ./poster
+import ../address
 import ../rules/quiz { Quiz }
 import ../rules/run { Run }
-import ../rules/share
 
 pub view Keepsakes(escape: Run, quiz: Quiz) {
   <button class="ghost small" on.click={save_drawing(escape, quiz)}>
@@ -23,8 +23,7 @@ fn save_drawing(escape: Run, quiz: Quiz) {
 }
 
 fn copy_link(escape: Run) {
-  link = "{window.location.origin}/?escape={share.encode(escape)}"
-  if await Clipboard.write(link) {
+  if await Clipboard.write(address.link_to(escape)) {
     toasts.show("Copied. Whoever opens it can try to name the habits.", kind: :success)
   } else {
     toasts.show("This browser wouldn't copy the link.", kind: :error)

@@ -1,6 +1,7 @@
 // Choosing a park, and the rosettes that have been won.
 import icons { Icon }
 import widgets/dialog
+import ../awards
 import ../game
 import ../rules/park { Park }
 import ../rules/rosettes { Rosette }
@@ -8,7 +9,7 @@ import ../rules/rosettes { Rosette }
 pub view ParkPicker() {
   <nav aria-label="Parks">
     for place in Park.all {
-      won = Rosette.all.filter(rosette => game.cabinet.has(place, rosette))
+      won = Rosette.all.filter(rosette => awards.cabinet.has(place, rosette))
       <button
         class="ghost"
         aria-label="{place.title}, {won.size.with_noun("rosette")}"
