@@ -1,17 +1,14 @@
 // The round that's being played, and the clock that drives it.
-import json { Json }
-import storage
-import ./address
 import ./awards
 import ./controls
+import ./keeping
 import ./layout { Layout }
 import ./rules/habits { Deal }
 import ./rules/geometry { pixel }
 import ./rules/park { Park }
-import ./rules/quiz { Call, Quiz }
+import ./rules/quiz { Quiz }
 import ./rules/run { Run }
 import ./rules/runners { Breed, Field, Habit, ticks_per_second }
-import ./rules/share
 import ./sound
 
 // Time slows down while a chaser is this close, to give the player a chance to swerve.
@@ -20,12 +17,8 @@ const slow_motion = 0.55
 
 pub type Phase = ready | running | paused | lost | studying | escaped
 
-// The player's own escape, and how far they've got with naming its habits. This tab keeps it until
-// the next round, so that a reload neither loses it nor gives a second try at the answers.
-data KeptEscape { code: Text, guesses: List<Habit?>, is_checked: Bool, calls: List<Call?> = [] }
-KeptEscape is Json
-
-live kept = storage.slot<KeptEscape?>("escape", none, area: :session)
+// This goes up at each deal, even one that repeats the last.
+pub var round_number = 0
 
 pub var phase = Phase.ready
 pub var run = Run(awards.cabinet.next_park(), random_deal())
@@ -40,32 +33,12 @@ pub var blend = 0.0
 
 fn random_deal() -> Deal { Random.below(habits.deal_count) }
 
-// It may be on the screen, or behind a friend's link.
-pub fn keeps_unchecked_escape() -> Bool {
-  @kept.value is some(escape) and not escape.is_checked and share.decode(escape.code) is not none
-}
-
-fn deal(place: Park) {
+pub fn deal(place: Park) {
+  @round_number += 1
   @run = Run(place, random_deal())
   @quiz = Quiz()
   @phase = :ready
   @is_from_link = false
-}
-
-pub fn new_round(place: Park) {
-  deal(place)
-  address.clear()
-  if @kept.value is not none { @kept.set(none) }
-}
-
-// Another page of this tab may have changed its escape since this one was left. If this one shows
-// that escape, or could be played over it, it goes back to how a page starts, and returns true.
-pub fn start_over_if_stale() -> Bool {
-  @kept.read_again()
-  awards.read_again()
-  is_stale = not @is_from_link and (@phase == :escaped or keeps_unchecked_escape())
-  if is_stale { deal(awards.cabinet.next_park()) }
-  is_stale
 }
 
 // This starts the chase, or resumes it.
@@ -93,63 +66,24 @@ pub fn try_again() {
   start()
 }
 
-// Shows an escape that came in a link.
-pub fn show(take escape: Run) {
+// Shows an escape that came in a link, or that the tab had kept.
+pub fn show(take escape: Run, take answers: Quiz, is_from_link: Bool) {
   @run = escape
-  @is_from_link = true
+  @quiz = answers
+  @is_from_link = is_from_link
   @phase = :escaped
-}
-
-fn keep_escape() {
-  if @is_from_link or @phase != :escaped { return }
-  address.clear()
-  guesses = Breed.all.map(breed => @quiz.guess(breed))
-  @kept.set(KeptEscape {
-    code: share.encode(@run),
-    guesses,
-    is_checked: @quiz.is_checked,
-    calls: @quiz.calls,
-  })
-}
-
-// Returns false if the tab keeps no escape.
-pub fn restore_escape() -> ignorable Bool {
-  escape = @kept.value else return false
-  @run = share.decode(escape.code) else return false
-  @phase = :escaped
-  restore_calls(escape.calls)
-  for breed in Breed.all {
-    if escape.guesses.get(Int(breed)) is some(some(habit)) { @quiz.choose(breed, habit) }
-  }
-
-  if escape.is_checked { check_guesses() }
-  true
-}
-
-// The calls are made again at the start of the chase, since none can be made after an escape. The
-// wrong ones go first, because a right one keeps its habit from every other dog.
-fn restore_calls(calls: [Call?]) {
-  var first_try = Run(@run.chase.park, @run.deal)
-  for is_right in [false, true] {
-    for breed in Breed.all {
-      if calls.get(Int(breed)) is some(some(made)) and made.is_right == is_right {
-        @quiz.choose(breed, made.habit)
-        @quiz.call(breed, edit first_try)
-      }
-    }
-  }
 }
 
 pub fn guess(breed: Breed, habit: Habit) {
   @quiz.choose(breed, habit)
-  keep_escape()
+  keeping.save()
 }
 
 pub fn call(breed: Breed) { @quiz.call(breed, edit @run) }
 
 pub fn check_guesses() {
   @quiz.check()
-  keep_escape()
+  keeping.save()
   award_rosettes()
 }
 
@@ -180,7 +114,7 @@ task play {
 
   award_rosettes()
   @phase = if @run.chase.outcome == :escaped { :escaped } else { :lost }
-  keep_escape()
+  keeping.save()
   sound.finish(@phase == :escaped)
 }
 

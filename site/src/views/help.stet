@@ -1,13 +1,23 @@
 import widgets/dialog
 import ./guide { BrushDiagram, HabitGuide }
+import ../game
+
+pub var is_open = false
+
+pub fn open() {
+  game.pause()
+  @is_open = true
+}
+
+pub fn close() { @is_open = false }
 
 // Its children are the list of keyboard shortcuts.
-pub view Help(children: view(), on.close) {
-  <dialog.Dialog class="help" aria-label="How to play" on.close={on.close()}>
+pub view Help(children: view()) {
+  <dialog.Dialog class="help" aria-label="How to play" on.close={close()}>
     <div class="stack">
       <div class="row">
         <h2>"How to play"</h2>
-        <button class="primary small end" on.click={on.close()}>"Got it"</button>
+        <button class="primary small end" on.click={close()}>"Got it"</button>
       </div>
       <p>
         "You're the fox. Take the gates in order, from either side, and get out within a minute. "

@@ -1,8 +1,8 @@
 // Choosing a park, and the rosettes that have been won.
 import icons { Icon }
-import widgets/dialog
 import ../awards
 import ../game
+import ../keeping
 import ../rules/park { Park }
 import ../rules/rosettes { Rosette }
 
@@ -14,7 +14,7 @@ pub view ParkPicker() {
         class="ghost"
         aria-label="{place.title}, {won.size.with_noun("rosette")}"
         aria-pressed={game.run.chase.park == place}
-        on.click={visit(place)}
+        on.click={keeping.leave_for(place)}
       >
         {place.title}
         <span>
@@ -25,29 +25,14 @@ pub view ParkPicker() {
   </nav>
 }
 
-pub action visit(place: Park) {
-  skip if running
-
-  would_clear_own = game.keeps_unchecked_escape()
-  if would_clear_own or (game.phase == :escaped and not game.quiz.is_checked) {
-    question = if would_clear_own and game.is_from_link {
-      "Leave your own escape without naming the habits?"
-    } else {
-      "Leave without naming the habits?"
-    }
-
-    if not await dialog.confirm(question, accept: "Leave") { return }
-  }
-
-  game.new_round(place)
-}
-
 // What this round has earned, and where to go next.
 pub view Prizes() {
   live place = game.run.chase.park
 
   if game.is_from_link {
-    <button class="primary onward" on.click={visit(@place)}>"Try this park yourself"</button>
+    <button class="primary onward" on.click={keeping.leave_for(@place)}>
+      "Try this park yourself"
+    </button>
   } else {
     <ul class="prizes">
       for rosette in Rosette.all {
@@ -63,9 +48,11 @@ pub view Prizes() {
       }
     </ul>
     if @place.next() is some(next) {
-      <button class="primary onward" on.click={visit(next)}>"On to {next.title}"</button>
+      <button class="primary onward" on.click={keeping.leave_for(next)}>
+        "On to {next.title}"
+      </button>
     }
-    <button class="ghost onward" on.click={visit(@place)}>"Deal again here"</button>
+    <button class="ghost onward" on.click={keeping.leave_for(@place)}>"Deal again here"</button>
   }
 }
 
