@@ -16,20 +16,39 @@
 .poodle { --ink: #c9347f; --coat: #fbd3e2; --trim: #e9a2bf; }
 .corgi { --ink: #a36f00; --coat: #ecb653; --trim: #c98a2e; }
 
-/* The park is as large as it can be while it still fits in the window's height. */
-.page { max-width: max(1020px, (100dvh - var(--bars, 120px)) * 1.5 + 380px); margin: 0 auto; padding: 0 20px 16px; }
+/* The park is as large as it can be while it still fits in the window's height, so its size follows from all that's round it. */
+.page {
+  --header-height: 60px;
+  --bar-height: 40px;
+  --foot-padding: 16px;
+  --side-padding: 20px;
+  --cards-width: 320px;
+  --cards-gap: 20px;
+  --tools-height: 0px;
 
-/* The drawing is a little smaller than that, to leave room for the tools under it. */
-.page:has(.study) { --bars: 184px; }
+  /* The whole page shows at once, with 4px to spare. */
+  --above-and-below: calc(var(--header-height) + var(--bar-height) + var(--tools-height) + var(--foot-padding) + 4px);
+  --beside: calc(var(--cards-gap) + var(--cards-width) + 2 * var(--side-padding));
+
+  /* In a lower or narrower window, just the park and its bar show, with 10px to spare. sight.css holds a chase to this. */
+  --tallest-park: calc(100dvh - var(--bar-height) - 10px);
+
+  max-width: max(1020px, (100dvh - var(--above-and-below)) * 1.5 + var(--beside));
+  margin: 0 auto;
+  padding: 0 var(--side-padding) var(--foot-padding);
+}
+
+/* Under the drawing are a row of tools and a line of the legend. */
+.page:has(.study) { --tools-height: 64px; }
 .page:focus, h2:focus { outline: none; }
-.page > header { display: flex; align-items: center; gap: 6px; min-height: 60px; }
+.page > header { display: flex; align-items: center; gap: 6px; min-height: var(--header-height); }
 h1, h2, h3, p { margin: 0; }
 h1, h2, h3 { font-family: var(--font-heading); }
 h1 { font-size: 1.7rem; white-space: nowrap; }
 
-main { display: grid; grid-template-columns: minmax(0, 1fr) 320px; gap: 20px; }
+main { display: grid; grid-template-columns: minmax(0, 1fr) var(--cards-width); gap: var(--cards-gap); }
 
-.bar { display: flex; align-items: center; gap: 18px; height: 40px; white-space: nowrap; }
+.bar { display: flex; align-items: center; gap: 18px; height: var(--bar-height); white-space: nowrap; }
 .bar h2 { margin-right: auto; font-size: 1.2rem; }
 .bar b { font-variant-numeric: tabular-nums; }
 
@@ -37,14 +56,8 @@ main { display: grid; grid-template-columns: minmax(0, 1fr) 320px; gap: 20px; }
 
 .board { position: relative; overflow: hidden; border-radius: 16px; box-shadow: 0 3px 14px rgb(70 50 10 / 0.22); }
 
-/* Nobody can scroll during a chase, so the park and the bar above it always fit in the window. */
-html:has(.page.running) { overflow: hidden; touch-action: none; }
-.stage > .board { max-width: calc((100dvh - 50px) * var(--shape, 3 / 2)); margin-inline: auto; }
-
 @media (max-width: 1019px) {
-  /* This layout is long enough to have a scroll bar, and the park mustn't jump when that goes. */
-  html:has(.page.running) { scrollbar-gutter: stable; }
-  .page { max-width: max(480px, (100dvh - 50px) * 1.5); padding: 0 10px 16px; }
+  .page { --side-padding: 10px; max-width: max(480px, var(--tallest-park) * 1.5); }
   .page > header { flex-wrap: wrap; gap: 0 4px; padding-top: 4px; }
   .page > header > nav { order: 1; width: 100%; }
   h1 { margin-right: auto; font-size: 1.4rem; }
@@ -56,7 +69,7 @@ html:has(.page.running) { overflow: hidden; touch-action: none; }
   .board { --shape: 2 / 3; aspect-ratio: var(--shape); }
   .page .board > svg { position: absolute; inset: 50% auto auto 50%; width: 150%; max-width: none; translate: -50% -50%; rotate: 90deg; }
   .board text { rotate: -90deg; }
-  .bar { flex-wrap: wrap; gap: 0 10px; height: auto; min-height: 40px; font-size: 0.8rem; }
+  .bar { flex-wrap: wrap; gap: 0 10px; height: auto; min-height: var(--bar-height); font-size: 0.8rem; }
   .bar h2 { font-size: 1rem; }
   .study .bar { padding: 6px 0; }
   .study .bar h2 { width: 100%; }

@@ -72,12 +72,7 @@ fn press_key(event: KeyEvent) {
 }
 
 view Page() {
-  <div
-    class="page light"
-    class.running={game.phase == :running}
-    on.keydown={press_key(event)}
-    on.keyup={controls.release(event)}
-  >
+  <div class="page light" on.keydown={press_key(event)} on.keyup={controls.release(event)}>
     <Header/>
     <main>
       if game.phase is :studying | :escaped {

@@ -2,7 +2,6 @@
 import ./awards
 import ./controls
 import ./keeping
-import ./layout { Layout }
 import ./rules/habits { Deal }
 import ./rules/geometry { pixel }
 import ./rules/park { Park }
@@ -25,7 +24,6 @@ pub var run = Run(awards.cabinet.next_park(), random_deal())
 pub var quiz = Quiz()
 pub var is_from_link = false
 pub var countdown = 0
-pub var was_out_of_view = false
 pub live can_keep_running = @phase is :paused | :studying and @run.chase.outcome is none
 
 // How far the picture has got from the tick before to the latest one, from 0 to 1.
@@ -45,8 +43,6 @@ pub fn deal(place: Park) {
 pub fn start() {
   sound.wake()
   controls.let_go()
-  Window.scroll_into_view("play")
-  @was_out_of_view = false
   @phase = :running
 }
 
@@ -150,22 +146,3 @@ task pause_when_away {
     pause()
   }
 }
-
-// style.css stops the player from scrolling, but a resize, a zoom or the focus can still hide the
-// park.
-task keep_in_view {
-  run while @phase == :running
-
-  loop {
-    _ = await Window.next_frame()
-    if is_in_view() { continue }
-    Window.scroll_into_view("play")
-    await next_draw()
-    if not is_in_view() { break }
-  }
-
-  @was_out_of_view = true
-  pause()
-}
-
-fn is_in_view() -> Bool { Layout.are_in_view([".clock", ".board"]) }

@@ -4,6 +4,7 @@ import ./helpers {
 }
 import ./rules/runners { Body }
 import ./rules/helpers as fields { body_at, field_with }
+import ./layout
 
 with test_tabs, layout.Layout = helpers.Unmeasured {}
 

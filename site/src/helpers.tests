@@ -12,11 +12,14 @@ import ./rules/runners { Body, Breed }
 import ./words
 
 // With this in place of the browser's layout, a test doesn't need Chromium just to play a round.
+// Everything is a point in the window's corner, and so is always in view.
 pub data Unmeasured {}
 
+const corner = Rect { x: 0.0, y: 0.0, width: 0.0, height: 0.0 }
+
 pub Unmeasured is Layout {
-  fn box_of(self, _selector: Str) -> Rect? { none }
-  fn are_in_view(self, _selectors: List<Text>) -> Bool { true }
+  fn box_of(self, _selector: Str) -> Rect? { corner }
+  fn seen_box(self) -> Rect { corner }
 }
 
 // Sound needs Chromium, where a long test is ten times slower.

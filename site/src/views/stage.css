@@ -1,6 +1,3 @@
-/* It isn't stretched to the height of the cards beside it, so that all of it can be scrolled into view. */
-section { align-self: start; }
-
 .stage { position: relative; }
 .moving { --motion: running; }
 .board { touch-action: none; cursor: crosshair; user-select: none; }

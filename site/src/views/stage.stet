@@ -3,6 +3,7 @@ import icons { Icon }
 import ./guide { BrushDiagram }
 import ./lawn { Lawn }
 import ./scenery { Scenery }
+import ./sight { KeptInView }
 import ../controls
 import ../game
 import ../rules/chase { closing_time }
@@ -10,7 +11,7 @@ import ../rules/run { spiral_goal }
 import ../rules/runners { ticks_per_second }
 
 pub view Stage() {
-  <section id="play">
+  <KeptInView parts={[".clock", ".board"]}>
     <Scoreboard/>
     <div class="stage" class.moving={game.phase == :running and game.countdown == 0}>
       <div
@@ -30,7 +31,7 @@ pub view Stage() {
           <p class="countdown" key={game.countdown}>{game.countdown}</p>
         }
         :paused => <Card title="Paused" button="Keep running" on.press={game.start()}>
-          if game.was_out_of_view {
+          if sight.was_out_of_view {
             <p>"Part of the park was out of view. Zoom out, or make the window larger."</p>
           } else {
             <p>"The dogs are getting their breath back."</p>
@@ -40,7 +41,7 @@ pub view Stage() {
         :studying | :escaped => {}
       }
     </div>
-  </section>
+  </KeptInView>
 }
 
 view Scoreboard() {
