@@ -54,6 +54,13 @@ pub fn Quiz.has_outfoxed(self, breed: Breed) -> Bool {
   @call_of(breed) is some(call) and call.is_right
 }
 
+// The quiz has to agree, since a link mustn't show whom its player outfoxed. So has the dog, since
+// a replay has moments from before the call, and a call after a loss counts from the next try.
+pub fn Quiz.shows_outfoxed(self, dog: Dog) -> Bool { @has_outfoxed(dog.breed) and dog.is_outfoxed }
+
+// Whether the player has been told a dog's habit, by the check or by a right call.
+fn Quiz.knows_habit(self, breed: Breed) -> Bool { @is_checked or @has_outfoxed(breed) }
+
 pub fn Quiz.has_wrong_call(self) -> Bool {
   @calls.any(made => made is some(call) and not call.is_right)
 }
@@ -172,11 +179,10 @@ pub fn Quiz.answer(self, dog: Dog) -> Habit? {
 pub fn Quiz.aim(self, dog: Dog, frame: Frame) -> Point? {
   claim (result is not none) == (@is_checked or @has_outfoxed(dog.breed))
 
-  if not (@is_checked or @has_outfoxed(dog.breed)) { return none }
+  if not @knows_habit(dog.breed) { return none }
   habits.aim(dog, frame.field, frame.exit, frame.edition)
 }
 
-// A dog's habit, if the player has been told it, by the check or by a right call.
 pub fn Quiz.known_habit(self, breed: Breed, run: Run) -> Habit? {
   claim (result is not none) == (@is_checked or @has_outfoxed(breed))
 
@@ -185,15 +191,17 @@ pub fn Quiz.known_habit(self, breed: Breed, run: Run) -> Habit? {
     habit == habits.dealt(run.deal)[Int(breed)]
   }
 
-  if @is_checked { return @answer(run.chase.field.dog(breed)) }
-  if @has_outfoxed(breed) { @guess(breed) } else { none }
+  if not @knows_habit(breed) { return none }
+
+  // Before the check, that was by a right call, which stays its dog's guess.
+  if @is_checked { @answer(run.chase.field.dog(breed)) } else { @guess(breed) }
 }
 
 // Where a dog would aim if its guess were true. It's for as long as the true aim is secret.
 pub fn Quiz.guessed_aim(self, dog: Dog, frame: Frame) -> Point? {
   claim never uses Dog.secret_habit
 
-  if @is_checked or @has_outfoxed(dog.breed) { return none }
+  if @knows_habit(dog.breed) { return none }
   habits.aim_by(try @guess(dog.breed), dog, frame.field, frame.exit, frame.edition)
 }
 

@@ -49,7 +49,7 @@ pub type Dog {
   pub readonly target: Runner = :fox,
   // The ticks that are left of its double take, in which it can't switch again or take the ball.
   pub readonly double_take: u8 = 0,
-  // A view has to ask the quiz first, since a link mustn't show whom its player outfoxed.
+  // A view asks `Quiz.shows_outfoxed`, and not this.
   pub readonly is_outfoxed: Bool = false,
 }
   // Its one target is never itself.

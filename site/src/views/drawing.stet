@@ -23,6 +23,11 @@ pub table ink(breed: Breed) -> Literal {
   :corgi     => "#a36f00"
 }
 
+// While one dog is traced, the others are dimmed.
+pub fn is_dimmed(breed: Breed, spotlight: Breed?) -> Bool {
+  spotlight is some(traced) and traced != breed
+}
+
 pub view Drawing(run: Run, spotlight: Breed?) {
   <svg id="drawing" viewBox={picture.view_box} role="img" aria-label="The pursuit curves">
     <rect
@@ -67,10 +72,10 @@ view GateMark(gate: Gate, label: Str) {
 view Pursuit(run: Run, breed: Breed, spotlight: Breed?) {
   live curve = run.curve(:dog(breed), 0, run.chase.ticks)
   live sight = sight_lines(run, breed)
-  live is_dimmed = spotlight is some(other) and other != breed
+  live dimmed = is_dimmed(breed, spotlight)
 
-  <g class="pursuit {breed.name}" stroke={ink(breed)} opacity={if @is_dimmed { 0.22 } else { 1.0 }}>
-    if not @is_dimmed {
+  <g class="pursuit {breed.name}" stroke={ink(breed)} opacity={if @dimmed { 0.22 } else { 1.0 }}>
+    if not @dimmed {
       <path
         class="sight"
         d={@sight}

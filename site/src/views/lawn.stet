@@ -31,7 +31,7 @@ pub view Lawn(run: Run, quiz: Quiz, blend: F64) {
     }
     for dog in run.chase.field.dogs key dog.breed {
       body = shown(run, :dog(dog.breed), blend)
-      if quiz.has_outfoxed(dog.breed) {
+      if quiz.shows_outfoxed(dog) {
         <g class="{dog.breed.name}"><Stars around={body.position}/></g>
       }
       <Chaser dog={dog} body={body}/>

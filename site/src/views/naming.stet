@@ -70,11 +70,11 @@ view Cover(spot: Rect) {
 }
 
 view Question(dog: Dog, edit spotlight: Breed?) {
-  live is_lit = @spotlight == dog.breed
+  live is_traced = @spotlight == dog.breed
 
   <div
     class="question {dog.breed.name}"
-    class.lit={@is_lit}
+    class.lit={@is_traced}
     role="group"
     aria-label={dog.breed.dog_name}
   >
@@ -84,9 +84,9 @@ view Question(dog: Dog, edit spotlight: Breed?) {
       <button
         class="ghost small"
         aria-label="Trace {dog.breed.dog_name}"
-        aria-pressed={@is_lit}
+        aria-pressed={@is_traced}
         on.click={
-          @spotlight = if @is_lit { none } else { dog.breed }
+          @spotlight = if @is_traced { none } else { dog.breed }
           Window.scroll_into_view("study")
         }
       >

@@ -1,6 +1,7 @@
 // One moment of a chase, drawn over its curves, and the controls that choose the moment.
 import icons { Icon }
 import ./animals
+import ./drawing { is_dimmed }
 import ./marks { Aim, GuessedAim, Stars }
 import ../picture
 import ../rules/geometry { pixel }
@@ -15,10 +16,10 @@ pub view Snapshot(frame: Frame, spotlight: Breed?, quiz: Quiz) {
   <svg class="snapshot" viewBox={picture.view_box} aria-hidden="true">
     <circle class="exit" r="24" transform={picture.at(frame.exit)}/>
     for dog in frame.field.dogs key dog.breed {
-      is_lit = (spotlight else dog.breed) == dog.breed
-      <g class="{dog.breed.name}" class.dimmed={not is_lit}>
-        if is_lit { <Evidence dog={dog} frame={frame}/> }
-        if quiz.has_outfoxed(dog.breed) and dog.is_outfoxed { <Stars around={dog.body.position}/> }
+      dimmed = is_dimmed(dog.breed, spotlight)
+      <g class="{dog.breed.name}" class.dimmed={dimmed}>
+        if not dimmed { <Evidence dog={dog} frame={frame}/> }
+        if quiz.shows_outfoxed(dog) { <Stars around={dog.body.position}/> }
         <g class="dog" transform={picture.placement(dog.body)}><animals.Dog breed={dog.breed}/></g>
       </g>
     }
@@ -26,9 +27,11 @@ pub view Snapshot(frame: Frame, spotlight: Breed?, quiz: Quiz) {
     // An aim is often right on a runner, so these go on top.
     for dog in frame.field.dogs key dog.breed {
       aim = quiz.aim(dog, frame) else continue
-      is_lit = (spotlight else dog.breed) == dog.breed
-      if is_lit or quiz.has_outfoxed(dog.breed) {
-        <g class="{dog.breed.name}" class.dimmed={not is_lit}><Aim point={aim}/></g>
+      dimmed = is_dimmed(dog.breed, spotlight)
+
+      // An outfoxed dog's aim is drawn all through a replay, even before the moment of its call.
+      if not dimmed or quiz.has_outfoxed(dog.breed) {
+        <g class="{dog.breed.name}" class.dimmed={dimmed}><Aim point={aim}/></g>
       }
     }
     if spotlight is some(breed) and quiz.guessed_aim(frame.field.dog(breed), frame) is some(aim) {
