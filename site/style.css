@@ -2,19 +2,18 @@
 
 @palette { color: #c8431a; gray: warm }
 
+/* --paper, --rule and each runner's ink come from src/views/inks.stet. */
 :root {
   --font-heading: "Iowan Old Style", "Palatino Linotype", Palatino, Georgia, serif;
   --radius: 12px;
   --background: light-dark(#f8f1e0, #1d1915);
-  --paper: #fffcf3;
-  --rule: #e2d6ba;
 }
 
 /* Each breed has a coat, and an ink for its collar, its card and its curve. */
-.greyhound { --ink: #2468c0; --coat: #7487a5; --trim: #4a5973; }
-.dalmatian { --ink: #33303c; --coat: #ffffff; --trim: #e9e6e4; }
-.poodle { --ink: #c9347f; --coat: #fbd3e2; --trim: #e9a2bf; }
-.corgi { --ink: #a36f00; --coat: #ecb653; --trim: #c98a2e; }
+.greyhound { --ink: var(--greyhound-ink); --coat: #7487a5; --trim: #4a5973; }
+.dalmatian { --ink: var(--dalmatian-ink); --coat: #ffffff; --trim: #e9e6e4; }
+.poodle { --ink: var(--poodle-ink); --coat: #fbd3e2; --trim: #e9a2bf; }
+.corgi { --ink: var(--corgi-ink); --coat: #ecb653; --trim: #c98a2e; }
 
 /* The park is as large as it can be while it still fits in the window's height, so its size follows from all that's round it. */
 .page {

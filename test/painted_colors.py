@@ -3,6 +3,7 @@
 import re
 
 from chromium import open_site, wait_for
+from links import GREEN
 
 # In this deal, no dog catches a fox that isn't steered.
 UNCAUGHT_DEAL = 7
@@ -36,8 +37,26 @@ def check_clock(browser, site):
         [f"Closes in {left} s", usual if left > 10 else red] for left in range(60, -1, -1)], readings
 
 
+def color_of(browser, selector, name):
+    wait_for(selector, lambda: browser.boxes(selector))
+    return browser.run(f"getComputedStyle(document.querySelector('{selector}')).{name}")
+
+
+def check_inks(browser, site):
+    """The style sheets get the colors that the drawing has in its attributes."""
+    browser.visit(f"{site}/?escape={GREEN}", 1280, 800)
+    browser.click("Help")
+    pairs = [(("#drawing rect", "fill"), (".question", "backgroundColor")),
+             ((".fox-curve", "stroke"), (".fox-dot", "fill"))]
+    for breed in ["greyhound", "dalmatian", "poodle", "corgi"]:
+        pairs.append(((f".{breed} .curve", "stroke"), (f".{breed} h3", "color")))
+    for drawn, styled in pairs:
+        assert color_of(browser, *drawn) == color_of(browser, *styled), (drawn, styled)
+
+
 def main():
     with open_site() as (browser, site):
+        check_inks(browser, site)
         check_clock(browser, site)
 
 

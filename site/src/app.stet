@@ -15,6 +15,7 @@ import ./rules/share
 import ./sound
 import ./views/guide { HabitGuide }
 import ./views/help { Help }
+import ./views/inks
 import ./views/pack { Pack }
 import ./views/parks { ParkPicker }
 import ./views/stage { Stage }
@@ -72,7 +73,18 @@ fn press_key(event: KeyEvent) {
 }
 
 view Page() {
-  <div class="page light" on.keydown={press_key(event)} on.keyup={controls.release(event)}>
+  <div
+    class="page light"
+    style.--paper={inks.paper}
+    style.--rule={inks.rule_ink}
+    style.--fox-ink={inks.fox_ink}
+    style.--greyhound-ink={inks.ink(:greyhound)}
+    style.--dalmatian-ink={inks.ink(:dalmatian)}
+    style.--poodle-ink={inks.ink(:poodle)}
+    style.--corgi-ink={inks.ink(:corgi)}
+    on.keydown={press_key(event)}
+    on.keyup={controls.release(event)}
+  >
     <Header/>
     <main>
       if game.phase is :studying | :escaped {

@@ -1,27 +1,18 @@
 // The pursuit curves of a chase. Its colors are attributes and not CSS, so that its shapes can
 // be saved in a file just as they are.
+import ./inks { fox_ink, ink, paper }
 import ../picture
+import ../rules/chase
 import ../rules/park { Gate }
 import ../rules/run { Run }
 import ../rules/runners { Breed }
 import ../words
-import ../rules/chase
 
-pub const paper = "#fffcf3"
 pub const font = "Georgia, serif"
-pub const fox_ink = "#e0501b"
 pub const fox_curve_width = 3.5
 pub const fox_dots = "0.1 7"
 pub const dog_curve_width = 2.6
 const ticks_between_sight_lines = 5
-
-// These match --ink in style.css.
-pub table ink(breed: Breed) -> Literal {
-  :greyhound => "#2468c0"
-  :dalmatian => "#33303c"
-  :poodle    => "#c9347f"
-  :corgi     => "#a36f00"
-}
 
 // While one dog is traced, the others are dimmed.
 pub fn is_dimmed(breed: Breed, spotlight: Breed?) -> Bool {

@@ -4,11 +4,11 @@ li svg { height: 48px; }
 small { color: var(--muted-foreground); font-size: 0.76rem; line-height: 1.25; }
 
 path { fill: none; stroke-linecap: round; stroke-linejoin: round; stroke-width: 2; }
-.fox-line, .plan { stroke: #e0501b; }
+.fox-line, .plan { stroke: var(--fox-ink); }
 .plan { stroke-dasharray: 1 5; }
 .dog-line { stroke: #5b4d38; }
 .posts { stroke: #3f8a4c; stroke-width: 8; }
-.fox-dot { fill: #e0501b; }
+.fox-dot { fill: var(--fox-ink); }
 .dog-dot { fill: #5b4d38; }
 
 .brush { --motion: running; width: 100%; border-radius: 12px; background: #c8e3a4; }

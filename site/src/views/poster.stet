@@ -1,7 +1,8 @@
 // The file that a drawing is saved as: the page's own shapes, and below them a band that labels
 // them.
 import markup
-import ./drawing { dog_curve_width, font, fox_curve_width, fox_dots, fox_ink, ink, paper }
+import ./drawing { dog_curve_width, font, fox_curve_width, fox_dots }
+import ./inks { fox_ink, ink, paper, rule_ink }
 import ../picture
 import ../rules/habits
 import ../rules/quiz { Quiz }
@@ -13,7 +14,6 @@ import ../rules/park
 const band_top = picture.top + picture.height
 const band_height = 236
 const text_ink = "#43351f"
-const rule_ink = "#e2d6ba"
 
 // The title and the figures are on the left, and the key is on the right. The reader's machine may
 // not have the font, so each column has room for a much wider one.
