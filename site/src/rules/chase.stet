@@ -59,19 +59,24 @@ pub fn Chase.exit(self) -> Gate { @course.gates[min(@gates_passed, @course.gates
 
 // Everyone moves at once, so each dog decides from where the others were before this tick.
 pub fn Chase.step(edit self, steering: Heading?) {
-  claim never panics
+  // 1. The brief's own rules. That a dog has exactly one target is in the type `Dog`.
 
   // Each dog keeps its habit.
   claim every i, was in old @field.dogs {
     @field.dogs[i].breed == was.breed and @field.dogs[i].secret_habit() == was.secret_habit()
   }
 
-  // It switches targets only when another runner crosses close in front of it.
+  // A dog switches targets only when another runner crosses close in front of it.
   claim every i, was in old @field.dogs {
     @field.dogs[i].target == was.target or attention.is_crossed(was, old @field)
   }
 
-  // It goes after the runner that crossed, or after the closest dog if that was a brush.
+  // A dog never exceeds its own speed or turning limit.
+  claim every i, was in old @field.dogs { was.breed.can_step(was.body, @field.dogs[i].body) }
+
+  // 2. Switching targets.
+
+  // A dog goes after the runner that crossed, or after the closest dog if that was a brush.
   claim every i, was in old @field.dogs {
     target = @field.dogs[i].target
     if target != was.target {
@@ -83,7 +88,14 @@ pub fn Chase.step(edit self, steering: Heading?) {
     }
   }
 
-  // It misses no new runner that crosses, and if the fox is one of them, it goes after the fox.
+  // A good brush always turns a chaser away from the fox.
+  claim every i, was in old @field.dogs {
+    if old @outcome is none and was.double_take == 0 and attention.is_brushed(was, old @field) {
+      @field.dogs[i].target != :fox
+    }
+  }
+
+  // A dog misses no new runner that crosses, and if the fox is one of them, it goes after the fox.
   // To an outfoxed dog, only the other dogs count.
   claim every i, was in old @field.dogs {
     every runner in runners.all {
@@ -114,8 +126,7 @@ pub fn Chase.step(edit self, steering: Heading?) {
     }
   }
 
-  // It never exceeds its own speed or turning limit.
-  claim every i, was in old @field.dogs { was.breed.can_step(was.body, @field.dogs[i].body) }
+  // 3. Moving.
 
   // The dogs set off two seconds apart. Then each runs at the park's pace, or slower in a hedge.
   claim every i, was in old @field.dogs {
@@ -149,22 +160,13 @@ pub fn Chase.step(edit self, steering: Heading?) {
     }
   }
 
-  // A good brush always turns a chaser away from the fox.
-  claim every i, was in old @field.dogs {
-    if old @outcome is none and was.double_take == 0 and attention.is_brushed(was, old @field) {
-      @field.dogs[i].target != :fox
-    }
-  }
+  // 4. The gates and the ball.
 
-  // The ball is never lost to a dog that's far off, that's shown to be chasing someone else, or
-  // that's in a double take.
-  claim if old @outcome is none and @outcome is some(:caught(breed)) {
-    any dog in @field.dogs {
-      dog.breed == breed
-        and dog.target == :fox
-        and dog.double_take == 0
-        and dog.body.position.is_within(24 * pixel, @field.fox.position)
-    }
+  // A gate counts when the fox goes through it, and only if it's the next one.
+  claim if old @outcome is none {
+    next_gate = (old @course).gates[old @gates_passed]
+    went_through = next_gate.is_passed(old @field.fox.position, @field.fox.position)
+    @gates_passed == old @gates_passed + if went_through { 1 } else { 0 }
   }
 
   // Unless the fox has just got out, it's caught exactly when a dog can take the ball.
@@ -176,19 +178,28 @@ pub fn Chase.step(edit self, steering: Heading?) {
     }
   }
 
-  // A gate counts when the fox goes through it, and only if it's the next one.
-  claim if old @outcome is none {
-    next_gate = (old @course).gates[old @gates_passed]
-    went_through = next_gate.is_passed(old @field.fox.position, @field.fox.position)
-    @gates_passed == old @gates_passed + if went_through { 1 } else { 0 }
+  // The ball is never lost to a dog that's far off, that's shown to be chasing someone else, or
+  // that's in a double take. The claim above implies this only while `takes_ball` is right, so this
+  // one is in the player's own terms.
+  claim if old @outcome is none and @outcome is some(:caught(breed)) {
+    any dog in @field.dogs {
+      dog.breed == breed
+        and dog.target == :fox
+        and dog.double_take == 0
+        and dog.body.position.is_within(24 * pixel, @field.fox.position)
+    }
   }
+
+  // 5. The tick itself.
 
   // The clock moves on by one tick, and the rules and the park stay as they are.
   claim if old @outcome is none { @ticks == old @ticks + 1 }
   claim @edition == old @edition and @park == old @park and identical(@course, old @course)
 
-  // An escape is never taken back.
+  // A chase that has ended never changes, so an escape is never taken back.
   claim if old @outcome is not none { identical(self, old self) }
+
+  claim never panics
 
   if @outcome is not none { return }
   fox = runners.fox_stride(@field.fox, steering, @pace_at(@field.fox.position, 100))
