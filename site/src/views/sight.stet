@@ -33,12 +33,12 @@ pub view KeptInView(parts: [Str], children: view()) {
 
 fn are_in_view(parts: [Str]) -> Bool {
   seen = Layout.seen_box()
-  parts.all(part => Layout.box_of(part) is some(box) and is_inside(box, seen))
+  parts.all(part => Layout.box_of(part) is some(box) and is_seen_whole(box, seen))
 }
 
 // A browser scrolls by whole pixels, so a box that it has brought into view may still be a fraction
 // of one outside.
-fn is_inside(box: Rect, seen: Rect) -> Bool {
+fn is_seen_whole(box: Rect, seen: Rect) -> Bool {
   (x, y) = (box.x - seen.x, box.y - seen.y)
   min(x, y) > -1.0 and x + box.width < seen.width + 1.0 and y + box.height < seen.height + 1.0
 }
