@@ -1,7 +1,7 @@
 // Helpers for the page tests, which know only what the page shows.
 import page { Rect }
 import test_tabs { BrowserTab, becomes_true, css, open_tab, wait }
-import ./layout { Layout }
+import ./layout { Layout, Survey }
 import ./rules/chase { Outcome }
 import ./rules/geometry { Heading, Point, angle_between }
 import ./rules/links
@@ -12,14 +12,15 @@ import ./rules/runners { Body, Breed }
 import ./words
 
 // With this in place of the browser's layout, a test doesn't need Chromium just to play a round.
-// Everything is a point in the window's corner, and so is always in view.
+// It measures nothing, so nothing is ever out of view.
 pub data Unmeasured {}
 
-const corner = Rect { x: 0.0, y: 0.0, width: 0.0, height: 0.0 }
-
 pub Unmeasured is Layout {
-  fn box_of(self, _selector: Str) -> Rect? { corner }
-  fn seen_box(self) -> Rect { corner }
+  fn box_of(self, _selector: Str) -> Rect? { none }
+
+  fn survey(self, _selectors: List<Text>) -> Survey {
+    Survey { seen: Rect { x: 0.0, y: 0.0, width: 0.0, height: 0.0 }, boxes: [] }
+  }
 }
 
 // Sound needs Chromium, where a long test is ten times slower.

@@ -10,7 +10,7 @@ const section_id = "play"
 pub var was_out_of_view = false
 
 // `parts` selects the children that have to be seen whole.
-pub view KeptInView(parts: [Str], children: view()) {
+pub view KeptInView(parts: List<Text>, children: view()) {
   task keep_in_view {
     run while game.phase == :running
 
@@ -31,9 +31,9 @@ pub view KeptInView(parts: [Str], children: view()) {
   <section id={section_id} class.running={game.phase == :running}>children()</section>
 }
 
-fn are_in_view(parts: [Str]) -> Bool {
-  seen = Layout.seen_box()
-  parts.all(part => Layout.box_of(part) is some(box) and is_seen_whole(box, seen))
+fn are_in_view(parts: List<Text>) -> Bool {
+  survey = Layout.survey(parts)
+  survey.boxes.all(found => found is some(box) and is_seen_whole(box, survey.seen))
 }
 
 // A browser scrolls by whole pixels, so a box that it has brought into view may still be a fraction
